@@ -1,0 +1,86 @@
+// Solves for the dew point and the wet bulb.
+import extra/dual { Dual, Elementary }
+import ./newton { Sloped }
+import ./saturation { Phase, coldest, freezing, hottest }
+
+// One number for each sensor: °C, percent and hPa.
+pub data Air<T> { temperature: T, humidity: T, pressure: T }
+
+// Humidity is relative to ice when the air is below freezing. Relative to water, damp air would
+// have its dew point over ice above its own temperature.
+pub fn vapor_pressure<T: Elementary>(air: Air<T>) -> T {
+  air.humidity / 100.0 * saturation.pressure(Phase.at(air.temperature.real()), air.temperature)
+}
+
+type Unknown = dew_point | wet_bulb
+
+// Is zero when `candidate` is the unknown temperature, and rises with it. The dew point is where
+// the air's own vapor saturates it. At the wet bulb, evaporation has added some more.
+fn imbalance<T: Elementary>(unknown: Unknown, phase: Phase, candidate: T, air: Air<T>) -> T {
+  shortfall = saturation.pressure(phase, candidate) - vapor_pressure(air)
+  match unknown {
+    :dew_point => shortfall
+    :wet_bulb => shortfall - evaporated(phase, candidate, air)
+  }
+}
+
+// The vapor that a bulb gives off as it cools the air to its own temperature. The coefficients are
+// the WMO's, for a ventilated psychrometer.
+fn evaporated<T: Elementary>(phase: Phase, bulb: T, air: Air<T>) -> T {
+  cooling = air.temperature - bulb
+  match phase {
+    :ice => 5.75e-4 * air.pressure * cooling
+    :water => 6.53e-4 * (1.0 + 9.44e-4 * bulb) * air.pressure * cooling
+  }
+}
+
+fn constant(value: F64) -> Sloped { Dual { v: value, d: [0.0] } }
+
+// Finds the unknown temperature, which is known to be no lower than `low`.
+//
+// Just above freezing, a bulb can balance both as water and, a little colder, as ice. Water is
+// tried first, since a bulb that cools from the air's temperature stops there and never freezes.
+// If the answer falls in the step between the two curves, the search over ice ends at freezing.
+fn solve(unknown: Unknown, air: Air<F64>, low: F64) -> F64 {
+  require coldest <= low <= air.temperature <= hottest
+
+  claim low <= result <= air.temperature
+
+  is_liquid = low >= freezing
+    or (air.temperature >= freezing and imbalance(unknown, :water, freezing, air) <= 0.0)
+  (phase, from, to) = if is_liquid {
+    (Phase.water, max(low, freezing), air.temperature)
+  } else {
+    (Phase.ice, low, min(air.temperature, freezing))
+  }
+
+  fixed = Air {
+    temperature: constant(air.temperature),
+    humidity: constant(air.humidity),
+    pressure: constant(air.pressure),
+  }
+
+  newton.find_zero(from, to, candidate => imbalance(unknown, phase, candidate, fixed))
+}
+
+// Returns none if the answer is colder than the formulas reach.
+fn solve_if_in_range(unknown: Unknown, air: Air<F64>) -> F64? {
+  if imbalance(unknown, :ice, coldest, air) > 0.0 { none } else { solve(unknown, air, coldest) }
+}
+
+// A value is none if it's colder than the formulas reach, as the dew point of dry air is.
+pub data Solution { dew_point: F64?, wet_bulb: F64? }
+
+pub fn derive(air: Air<F64>) -> Solution {
+  require coldest <= air.temperature <= hottest, 0.0 <= air.humidity <= 100.0
+  require air.pressure > 0.0
+
+  claim if result.wet_bulb is some(wet_bulb) { coldest <= wet_bulb <= air.temperature }
+  claim if result.dew_point is some(dew_point) {
+    result.wet_bulb is some(wet_bulb) and coldest <= dew_point <= wet_bulb
+  }
+
+  dew_point = solve_if_in_range(:dew_point, air)
+    else return Solution { dew_point: none, wet_bulb: solve_if_in_range(:wet_bulb, air) }
+  Solution { dew_point, wet_bulb: solve(:wet_bulb, air, dew_point) }
+}

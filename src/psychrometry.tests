@@ -1,0 +1,123 @@
+fn air(temperature: F64, humidity: F64, pressure: F64 = 1013.25) -> Air<F64> {
+  Air { temperature, humidity, pressure }
+}
+
+fn both(air: Air<F64>) -> (F64, F64) {
+  Solution { dew_point: some(dew_point), wet_bulb: some(wet_bulb) } =
+    derive(air) else panic("this air has both values")
+  (dew_point, wet_bulb)
+}
+
+test "the values match a psychrometric chart at sea level" {
+  (temperature, humidity, chart_dew_point, chart_wet_bulb) = each(
+    (20.0, 50.0, 9.3, 13.8),
+    (25.0, 60.0, 16.7, 19.5),
+    (30.0, 80.0, 26.2, 27.1),
+    (-10.0, 50.0, -17.6, -11.6),
+  )
+  (dew_point, wet_bulb) = both(air(temperature, humidity))
+  expect dew_point.is_near(chart_dew_point, 0.1)
+  expect wet_bulb.is_near(chart_wet_bulb, 0.1)
+}
+
+test "saturated air has all three temperatures the same" {
+  temperature = each(-100.0, -10.0, -0.001, 0.0, 0.005, 20.0, 100.0)
+  expect both(air(temperature, 100.0)) == (temperature, temperature)
+}
+
+test "dry air has a wet bulb but no dew point" {
+  solution = derive(air(20.0, 0.0))
+  expect solution.dew_point is none
+
+  // At 5.97 °C, saturation is 9.33 hPa, and so is 6.567e-4 × 1013.25 × 14.03.
+  expect solution.wet_bulb is some(wet_bulb) and wet_bulb.is_near(5.97, 0.01)
+}
+
+expect derive(air(-100.0, 50.0)) == Solution { dew_point: none, wet_bulb: none }
+
+test "a bulb that could balance as water or as ice stays liquid" {
+  mild = air(5.0, 35.0)
+  expect imbalance(:wet_bulb, :ice, 0.0, mild) > 0.0
+  expect both(mild).1 > 0.0
+}
+
+test "an answer in the step between ice and water is freezing itself" {
+  expect both(air(0.0, 99.995)) == (0.0, 0.0)
+}
+
+test "any pressure gives an answer" {
+  (dew_point, wet_bulb) = both(air(each(-60.0, 0.0, 100.0), 30.0, each(1e-300, 1e308)))
+  expect dew_point <= wet_bulb
+}
+
+// A slow model, with another author's saturation formulas (Murphy and Koop, 2005).
+fn model_saturation(celsius: F64) -> F64 {
+  k = celsius + 273.15
+  logarithm = if celsius < 0.0 {
+    9.550426 - 5723.265 / k + 3.53068 * k.ln() - 0.00728332 * k
+  } else {
+    54.842763
+      - 6763.22 / k
+      - 4.21 * k.ln()
+      + 0.000367 * k
+      + (0.0415 * (k - 218.8)).tanh() * (53.878 - 1331.22 / k - 9.44523 * k.ln() + 0.014025 * k)
+  }
+
+  logarithm.exp() / 100.0
+}
+
+// Cools from `start` until `has_arrived`, in ever smaller steps, each of which stops at freezing.
+fn cool_until(start: F64, has_arrived: fn(F64) -> Bool) -> F64 {
+  var temperature = start
+  for step in [1.0, 0.03, 0.001] {
+    loop {
+      next = if temperature > 0.0 { max(temperature - step, 0.0) } else { temperature - step }
+      if has_arrived(next) { break }
+      temperature = next
+    }
+  }
+
+  temperature
+}
+
+fn model(air: Air<F64>) -> (F64, F64) {
+  vapor = model_saturation(air.temperature) * air.humidity / 100.0
+  dew_point = cool_until(air.temperature, t => model_saturation(t) <= vapor)
+  wet_bulb = cool_until(air.temperature, t => {
+    coefficient = if t < 0.0 { 0.000575 } else { 0.000653 * (1.0 + 0.000944 * t) }
+    model_saturation(t) - coefficient * air.pressure * (air.temperature - t) <= vapor
+  })
+
+  (dew_point, wet_bulb)
+}
+
+test "the values match a slow model, in all weather" {
+  for half_degrees in -120..=110 {
+    for humidity in [1.0, 5.0, 20.0, 35.0, 50.0, 80.0, 95.0, 99.9] {
+      for pressure in [600.0, 1013.25] {
+        weather = air(F64(half_degrees) / 2.0, humidity, pressure)
+        (dew_point, wet_bulb) = both(weather)
+        (model_dew_point, model_wet_bulb) = model(weather)
+        expect dew_point.is_near(model_dew_point, 0.02)
+        expect wet_bulb.is_near(model_wet_bulb, 0.02)
+      }
+    }
+  }
+}
+
+type Hundredths = Int where -10_000 <= it <= 10_000
+type Permyriad = Int where 0 <= it <= 10_000
+type Hectopascals = Int where 1 <= it <= 2000
+
+test "each value solves its equation" (t: Hundredths, h: Permyriad, p: Hectopascals) {
+  weather = air(F64(t) / 100.0, F64(h) / 100.0, F64(p))
+  solution = derive(weather)
+  for (unknown, value) in [
+    (Unknown.dew_point, solution.dew_point),
+    (Unknown.wet_bulb, solution.wet_bulb),
+  ] {
+    found = value else continue
+    expect imbalance(unknown, Phase.at(found - 1e-8), found - 1e-8, weather) < 0.0
+    expect imbalance(unknown, Phase.at(found + 1e-8), found + 1e-8, weather) > 0.0
+  }
+}
