@@ -1,4 +1,4 @@
-// Solves for the dew point and the wet bulb.
+// Solves for the dew point and the wet bulb, and carries the sensors' tolerances into them.
 import extra/dual { Dual, Elementary }
 import ./newton { Sloped }
 import ./saturation { Phase, coldest, freezing, hottest }
@@ -68,19 +68,52 @@ fn solve_if_in_range(unknown: Unknown, air: Air<F64>) -> F64? {
   if imbalance(unknown, :ice, coldest, air) > 0.0 { none } else { solve(unknown, air, coldest) }
 }
 
-// A value is none if it's colder than the formulas reach, as the dew point of dry air is.
-pub data Solution { dew_point: F64?, wet_bulb: F64? }
+// How far a solved value moves for each unit that each sensor is off by. The imbalance has to stay
+// zero, so the value makes up for whatever a sensor adds to it. Differentiating the equation, and
+// not the search, gives the right slopes even if the search stopped at its first guess.
+fn sensitivities(unknown: Unknown, value: F64, air: Air<F64>) -> Air<F64> {
+  [candidate, temperature, humidity, pressure] =
+    Dual.variables([value, air.temperature, air.humidity, air.pressure])
+  [by_value, by_temperature, by_humidity, by_pressure] =
+    imbalance(unknown, Phase.at(value), candidate, Air { temperature, humidity, pressure }).d
+  Air {
+    temperature: -by_temperature / by_value,
+    humidity: -by_humidity / by_value,
+    pressure: -by_pressure / by_value,
+  }
+}
 
-pub fn derive(air: Air<F64>) -> Solution {
-  require coldest <= air.temperature <= hottest, 0.0 <= air.humidity <= 100.0
-  require air.pressure > 0.0
+// Both are in °C.
+pub data Estimate { value: F64, uncertainty: F64 }
 
-  claim if result.wet_bulb is some(wet_bulb) { coldest <= wet_bulb <= air.temperature }
+// The sensors' errors are taken to be independent, so their effects add as a root sum of squares.
+fn estimate(unknown: Unknown, value: F64, air: Air<F64>, tolerance: Air<F64>) -> Estimate {
+  response = sensitivities(unknown, value, air)
+  uncertainty = (response.temperature * tolerance.temperature)
+    .hypot(response.humidity * tolerance.humidity)
+    .hypot(response.pressure * tolerance.pressure)
+  Estimate { value, uncertainty }
+}
+
+// An estimate is none if it's colder than the formulas reach, as the dew point of dry air is.
+pub data Solution { dew_point: Estimate?, wet_bulb: Estimate? }
+
+pub fn derive(air: Air<F64>, tolerance: Air<F64>) -> Solution {
+  require coldest <= air.temperature <= hottest, 0.0 <= air.humidity <= 100.0, air.pressure > 0.0
+
+  claim if result.wet_bulb is some(wet_bulb) { coldest <= wet_bulb.value <= air.temperature }
   claim if result.dew_point is some(dew_point) {
-    result.wet_bulb is some(wet_bulb) and coldest <= dew_point <= wet_bulb
+    result.wet_bulb is some(wet_bulb) and coldest <= dew_point.value <= wet_bulb.value
   }
 
   dew_point = solve_if_in_range(:dew_point, air)
-    else return Solution { dew_point: none, wet_bulb: solve_if_in_range(:wet_bulb, air) }
-  Solution { dew_point, wet_bulb: solve(:wet_bulb, air, dew_point) }
+  wet_bulb = match dew_point {
+    some(low) => some(solve(:wet_bulb, air, low))
+    none => solve_if_in_range(:wet_bulb, air)
+  }
+
+  Solution {
+    dew_point: dew_point.map(value => estimate(:dew_point, value, air, tolerance)),
+    wet_bulb: wet_bulb.map(value => estimate(:wet_bulb, value, air, tolerance)),
+  }
 }

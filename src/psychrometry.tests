@@ -1,11 +1,20 @@
+import arrays
+
 fn air(temperature: F64, humidity: F64, pressure: F64 = 1013.25) -> Air<F64> {
   Air { temperature, humidity, pressure }
 }
 
-fn both(air: Air<F64>) -> (F64, F64) {
+const typical = Air { temperature: 0.5, humidity: 3.0, pressure: 1.0 }
+
+fn estimates(air: Air<F64>, tolerance: Air<F64>) -> (Estimate, Estimate) {
   Solution { dew_point: some(dew_point), wet_bulb: some(wet_bulb) } =
-    derive(air) else panic("this air has both values")
+    derive(air, tolerance) else panic("this air has both values")
   (dew_point, wet_bulb)
+}
+
+fn both(air: Air<F64>) -> (F64, F64) {
+  (dew_point, wet_bulb) = estimates(air, typical)
+  (dew_point.value, wet_bulb.value)
 }
 
 test "the values match a psychrometric chart at sea level" {
@@ -26,14 +35,14 @@ test "saturated air has all three temperatures the same" {
 }
 
 test "dry air has a wet bulb but no dew point" {
-  solution = derive(air(20.0, 0.0))
+  solution = derive(air(20.0, 0.0), typical)
   expect solution.dew_point is none
 
   // At 5.97 °C, saturation is 9.33 hPa, and so is 6.567e-4 × 1013.25 × 14.03.
-  expect solution.wet_bulb is some(wet_bulb) and wet_bulb.is_near(5.97, 0.01)
+  expect solution.wet_bulb is some(wet_bulb) and wet_bulb.value.is_near(5.97, 0.01)
 }
 
-expect derive(air(-100.0, 50.0)) == Solution { dew_point: none, wet_bulb: none }
+expect derive(air(-100.0, 50.0), typical) == Solution { dew_point: none, wet_bulb: none }
 
 test "a bulb that could balance as water or as ice stays liquid" {
   mild = air(5.0, 35.0)
@@ -111,13 +120,59 @@ type Hectopascals = Int where 1 <= it <= 2000
 
 test "each value solves its equation" (t: Hundredths, h: Permyriad, p: Hectopascals) {
   weather = air(F64(t) / 100.0, F64(h) / 100.0, F64(p))
-  solution = derive(weather)
-  for (unknown, value) in [
+  solution = derive(weather, typical)
+  for (unknown, estimate) in [
     (Unknown.dew_point, solution.dew_point),
     (Unknown.wet_bulb, solution.wet_bulb),
   ] {
-    found = value else continue
+    found = estimate?.value else continue
     expect imbalance(unknown, Phase.at(found - 1e-8), found - 1e-8, weather) < 0.0
     expect imbalance(unknown, Phase.at(found + 1e-8), found + 1e-8, weather) > 0.0
+  }
+}
+
+// How far both values move for each unit of `nudge`, found by solving again.
+fn slopes(weather: Air<F64>, nudge: Air<F64>) -> (F64, F64) {
+  size = 1e-3
+  [before, after] = arrays.map([-size, size], step => both(Air {
+    temperature: weather.temperature + step * nudge.temperature,
+    humidity: weather.humidity + step * nudge.humidity,
+    pressure: weather.pressure + step * nudge.pressure,
+  }))
+
+  ((after.0 - before.0) / (2.0 * size), (after.1 - before.1) / (2.0 * size))
+}
+
+test "an uncertainty combines what each sensor's tolerance would do by itself" {
+  weather = air(each(-40.0, -5.0, 2.0, 15.0, 45.0), each(5.0, 40.0, 97.0), each(600.0, 1013.25))
+  tolerance = each(typical, air(0.3, 0.0, 0.0), air(0.0, 2.0, 0.0), air(0.0, 0.0, 12.0))
+  effects = [
+    slopes(weather, air(tolerance.temperature, 0.0, 0.0)),
+    slopes(weather, air(0.0, tolerance.humidity, 0.0)),
+    slopes(weather, air(0.0, 0.0, tolerance.pressure)),
+  ]
+  (dew_point, wet_bulb) = estimates(weather, tolerance)
+  expect dew_point.uncertainty.is_near(effects.sum(effect => effect.0.powi(2)).sqrt(), 1e-5)
+  expect wet_bulb.uncertainty.is_near(effects.sum(effect => effect.1.powi(2)).sqrt(), 1e-5)
+}
+
+test "a value at an end of its search is as uncertain as one beside it" {
+  (at_end, beside) = each(
+    (air(20.0, 100.0), air(20.0, 99.99)),
+    (air(-20.0, 100.0), air(-20.0, 99.99)),
+    (air(0.0, 99.995), air(0.01, 99.995)),
+  )
+  expect estimates(at_end, typical).0.uncertainty
+    .is_near(estimates(beside, typical).0.uncertainty, 1e-3)
+  expect estimates(at_end, typical).1.uncertainty
+    .is_near(estimates(beside, typical).1.uncertainty, 1e-3)
+}
+
+test "an uncertainty is finite and above zero" (t: Hundredths, h: Permyriad, p: Hectopascals) {
+  solution = derive(air(F64(t) / 100.0, F64(h) / 100.0, each(F64(p), 1e-300, 1e308)), typical)
+  for estimate in [solution.dew_point, solution.wet_bulb] {
+    if estimate is some(found) {
+      expect found.uncertainty.is_finite() and found.uncertainty > 0.0
+    }
   }
 }
