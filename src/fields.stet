@@ -1,0 +1,113 @@
+// Reads the fields of a CSV line by their names. A record is always one line, so a stray quote
+// can't swallow the lines after it.
+import csv
+
+pub type Problem =
+  | missing
+  | cut_short
+  | extra_cells
+  | bad_csv(csv.ErrorKind)
+  | garbled
+  | not_a_number(Text)
+  | not_in_header
+  | twice_in_header
+
+// Why a line can't be used.
+pub data Fault { field: Text, problem: Problem }
+
+pub Fault is Shown {
+  fn text(self) -> LogLine {
+    match @problem {
+      :missing => "{@field} is missing"
+      :cut_short => "{@field} is missing, as the line has fewer cells than the header"
+      :extra_cells => "{@field} should be last, but the line has more cells than the header"
+      :bad_csv(kind) => "{@field} can't be read, as {kind.message()}"
+      :garbled => "{@field} has a control character, or isn't UTF-8"
+      :not_a_number(cell) => "{@field} isn't a number: {cell}"
+      :not_in_header => "{@field} isn't in the header"
+      :twice_in_header => "{@field} is in the header twice"
+    }
+  }
+}
+
+fn column_name(names: [Text], position: Size) -> Text {
+  if names.get(position) is some(name) and not name.is_empty() { return name }
+  "column {position + 1}"
+}
+
+fn split(line: Str, names: [Text]) -> List<Text> {
+  var reader = csv.reader(line, ',')
+  _ = reader.next() catch e {
+    // The row ends with the cell that couldn't be read.
+    fail Fault { field: column_name(names, reader.row.size - 1), problem: :bad_csv(e.kind) }
+  }
+
+  reader.row.map(cell => copy cell.trim())
+}
+
+pub type Header { names: List<Text> } where names.size > 0
+
+// The columns may be in any order, and there may be others.
+pub fn Header.parse(line: Str, required: [Str]) -> Header {
+  require required.size > 0
+
+  names = split(line, [])
+  for field in required {
+    match names.count(name => name == field) {
+      0 => fail Fault { field, problem: :not_in_header }
+      1 => {}
+      else => fail Fault { field, problem: :twice_in_header }
+    }
+  }
+
+  Header { names }
+}
+
+pub type Record { names: [Text], cells: List<Text> } where cells.size == names.size
+
+// A line with too few or too many cells is refused even if it has every required field, since its
+// cells may have shifted into the wrong columns.
+pub fn Header.record(self, line: Str) -> Record {
+  cells = split(line, @names)
+  if cells.size < @names.size {
+    fail Fault { field: column_name(@names, cells.size), problem: :cut_short }
+  }
+
+  if cells.size > @names.size {
+    fail Fault { field: column_name(@names, @names.size - 1), problem: :extra_cells }
+  }
+
+  Record { names: @names, cells }
+}
+
+// What's written in a required column.
+pub fn Record.cell(self, field: Str) -> Str {
+  position = @names.find_where(name => name == field) else panic("the header has this column")
+  @cells[position]
+}
+
+// Bytes that weren't UTF-8 became U+FFFD when the file was read.
+fn is_garbled(cell: Str) -> Bool {
+  cell.chars.any(c => c == '\u{fffd}' or c.is_unsafe_to_print())
+}
+
+pub fn Record.text(self, field: Str) -> Str {
+  claim if succeeds { result == @cell(field) and not result.is_empty() }
+  claim if fails Fault(fault) { fault.field == field }
+
+  cell = @cell(field)
+  if cell.is_empty() { fail Fault { field, problem: :missing } }
+  if is_garbled(cell) { fail Fault { field, problem: :garbled } }
+  cell
+}
+
+pub fn Record.number(self, field: Str) -> F64 {
+  // A number only ever comes from its own cell, so nothing stands in for one that can't be read.
+  claim succeeds == (@cell(field).to_float() is not none)
+  claim if succeeds { identical(some(result), @cell(field).to_float()) }
+  claim if fails Fault(fault) { fault.field == field }
+
+  cell = @cell(field)
+  cell.to_float()
+    else fail Fault { field, problem: if cell.is_empty() { :missing } else { :not_a_number(cell) } }
+}
