@@ -9,6 +9,9 @@ pub type Problem =
   | bad_csv(csv.ErrorKind)
   | garbled
   | not_a_number(Text)
+  | not_a_quantity(Text)
+  | negative
+  | repeated
   | not_in_header
   | twice_in_header
 
@@ -24,10 +27,20 @@ pub Fault is Shown {
       :bad_csv(kind) => "{@field} can't be read, as {kind.message()}"
       :garbled => "{@field} has a control character, or isn't UTF-8"
       :not_a_number(cell) => "{@field} isn't a number: {cell}"
+      :not_a_quantity(cell) => "{@field} isn't temperature, humidity or pressure: {cell}"
+      :negative => "{@field} is negative"
+      :repeated => "{@field} already has a tolerance for this quantity"
       :not_in_header => "{@field} isn't in the header"
       :twice_in_header => "{@field} is in the header twice"
     }
   }
+}
+
+// Lines count from 1, which is the header.
+pub data BadLine { number: Int, fault: Fault }
+
+pub BadLine is Shown {
+  fn text(self) -> LogLine { "line {@number}: {@fault}" }
 }
 
 fn column_name(names: [Text], position: Size) -> Text {
@@ -61,6 +74,13 @@ pub fn Header.parse(line: Str, required: [Str]) -> Header {
   }
 
   Header { names }
+}
+
+// The header of a whole file. An empty file has none of the required columns.
+pub fn Header.of_file(lines: [Str], required: [Str]) -> Header {
+  require required.size > 0
+
+  Header.parse(lines.first() else "", required) catch fault { fail BadLine { number: 1, fault } }
 }
 
 pub type Record { names: [Text], cells: List<Text> } where cells.size == names.size
