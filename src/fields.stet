@@ -9,6 +9,8 @@ pub type Problem =
   | bad_csv(csv.ErrorKind)
   | garbled
   | not_a_number(Text)
+  | not_a_time(Text)
+  | unknown_model(Text)
   | not_a_quantity(Text)
   | negative
   | repeated
@@ -27,6 +29,8 @@ pub Fault is Shown {
       :bad_csv(kind) => "{@field} can't be read, as {kind.message()}"
       :garbled => "{@field} has a control character, or isn't UTF-8"
       :not_a_number(cell) => "{@field} isn't a number: {cell}"
+      :not_a_time(cell) => "{@field} isn't written like 2027-01-06T14:00:00Z: {cell}"
+      :unknown_model(cell) => "{@field} has no tolerance listed for its quantity: {cell}"
       :not_a_quantity(cell) => "{@field} isn't temperature, humidity or pressure: {cell}"
       :negative => "{@field} is negative"
       :repeated => "{@field} already has a tolerance for this quantity"

@@ -1,0 +1,55 @@
+import ./fields { Header }
+
+const good_cells: List<Str> = [
+  "hill", "2027-01-06T14:00:00Z", "-3.50", "104", "990.1", "A", "B", "A",
+]
+
+fn parse(cells: [Str]) -> Reading {
+  tolerances = Tolerances.parse("""
+    model,quantity,tolerance
+    A,temperature,0.5
+    A,pressure,1.5
+    B,temperature,2
+    B,humidity,3
+    """)
+  Reading.parse(Header.parse(columns.join(","), columns).record(cells.join(",")), tolerances)
+}
+
+fn parse_with(position: Size, cell: Str) -> Reading {
+  var cells = copy good_cells
+  cells[position] = cell
+  parse(cells)
+}
+
+test "a reading has its own numbers, and the tolerances of its own sensors" {
+  expect parse(good_cells) == Reading {
+    observed: ["hill", "2027-01-06T14:00:00Z", "-3.50", "104", "990.1"],
+    air: Air { temperature: -3.5, humidity: 104.0, pressure: 990.1 },
+    tolerance: Air { temperature: 0.5, humidity: 3.0, pressure: 1.5 },
+  }
+}
+
+test "any field that's empty or garbled is named" {
+  position = each(0..8)
+  _ = parse_with(position, each("", "\u{fffd}")) catch Fault(fault) {
+    expect fault.field == columns[position]
+    return
+  }
+
+  panic("the line was accepted")
+}
+
+test "a time has to exist, and say its offset" {
+  expect parse_with(1, "2027-01-06 09:00:00-05:00").observed[1] == "2027-01-06 09:00:00-05:00"
+  expect parse_with(1, each("2027-02-30T14:00:00Z", "2027-01-06T14:00:00", "noon")) fails Fault {
+    field: "time",
+    problem: :not_a_time(_),
+  }
+}
+
+test "a sensor with no tolerance for its quantity isn't taken to be perfect" {
+  expect parse_with(6, each("A", "C")) fails Fault {
+    field: "humidity_sensor",
+    problem: :unknown_model(_),
+  }
+}
