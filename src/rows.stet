@@ -1,0 +1,101 @@
+// The output row for one reading: its flags, and its derived values as they're printed.
+import csv
+import ./psychrometry { Air, Estimate }
+import ./readings { Reading }
+import ./rounding { Celsius, as_read, round_under }
+import ./saturation { coldest, hottest }
+
+pub type Flag =
+  | temperature_out_of_range
+  | humidity_out_of_range
+  | pressure_out_of_range
+  | unusual_pressure
+  | dew_point_below_range
+  | wet_bulb_below_range
+
+data Derived { value: Celsius, uncertainty: F64 }
+
+pub data Row {
+  observed: List<Text>,
+  dew_point: Derived? = none,
+  wet_bulb: Derived? = none,
+  flags: List<Flag>,
+}
+
+// The reasons that nothing can be derived from this air.
+fn range_flags(air: Air<F64>) -> List<Flag> {
+  var flags = List<Flag>()
+  if not (coldest <= air.temperature <= hottest) { flags.push(:temperature_out_of_range) }
+  if not (0.0 <= air.humidity <= 100.0) { flags.push(:humidity_out_of_range) }
+  if not (air.pressure > 0.0 and air.pressure.is_finite()) { flags.push(:pressure_out_of_range) }
+  flags
+}
+
+// Everest's summit and the Dead Sea's shore are both inside this. A pressure outside it is likely
+// to be in the wrong unit, which would spoil the wet bulb with no other sign.
+fn is_usual_pressure(pressure: F64) -> Bool { 300.0 <= pressure <= 1100.0 }
+
+fn rounded(estimate: Estimate?, air: Air<F64>) -> Derived? {
+  Estimate { value, uncertainty } = try estimate
+  Derived { value: round_under(value, air.temperature), uncertainty }
+}
+
+pub fn Row.of(reading: Reading) -> Row {
+  spec air = reading.air
+  claim result.observed == reading.observed
+
+  // Humidity is flagged exactly when it's out of range, and then nothing is derived from it.
+  claim result.flags.has(:humidity_out_of_range) == not (0.0 <= air.humidity <= 100.0)
+  claim if result.flags.has(:humidity_out_of_range) {
+    result.dew_point is none and result.wet_bulb is none
+  }
+
+  // The dew point, the wet bulb and the air temperature are in order, after rounding.
+  claim if result.wet_bulb is some(wet_bulb) { as_read(wet_bulb.value) <= air.temperature }
+  claim if result.dew_point is some(dew_point) {
+    as_read(dew_point.value) <= air.temperature
+      and result.wet_bulb is some(wet_bulb)
+      and dew_point.value <= wet_bulb.value
+  }
+
+  // No value is left out without a flag.
+  claim if result.dew_point is none or result.wet_bulb is none { result.flags.size > 0 }
+
+  var flags = range_flags(reading.air)
+  if not flags.is_empty() { return Row { observed: reading.observed, flags } }
+
+  solution = psychrometry.derive(reading.air, reading.tolerance)
+  if not is_usual_pressure(reading.air.pressure) { flags.push(:unusual_pressure) }
+  if solution.dew_point is none { flags.push(:dew_point_below_range) }
+  if solution.wet_bulb is none { flags.push(:wet_bulb_below_range) }
+  if (solution.dew_point, solution.wet_bulb) is (some(dew_point), some(wet_bulb)) {
+    proof rounding.rounding_keeps_order(dew_point.value, wet_bulb.value, air.temperature)
+  }
+
+  Row {
+    observed: reading.observed,
+    dew_point: rounded(solution.dew_point, reading.air),
+    wet_bulb: rounded(solution.wet_bulb, reading.air),
+    flags,
+  }
+}
+
+const derived_columns: [Str] = [
+  "dew_point_c", "dew_point_uncertainty_c", "wet_bulb_c", "wet_bulb_uncertainty_c", "flags",
+]
+
+pub const header: Text = "{(readings.observed_columns + derived_columns).join(",")}\n"
+
+fn cells_of(derived: Derived?) -> List<Text> {
+  Derived { value, uncertainty } = derived else return ["", ""]
+  [value.text(), uncertainty.to_fixed(2)]
+}
+
+// A line of CSV, with its line ending.
+pub fn Row.line(self) -> Text {
+  flags = @flags.map(flag => flag.name).join(" ")
+  cells = @observed + cells_of(@dew_point) + cells_of(@wet_bulb) + [flags]
+  var line = ""
+  csv.add_exact_row(edit line, cells, ',', line_ending: :lf)
+  line
+}
