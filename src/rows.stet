@@ -84,18 +84,18 @@ const derived_columns: [Str] = [
   "dew_point_c", "dew_point_uncertainty_c", "wet_bulb_c", "wet_bulb_uncertainty_c", "flags",
 ]
 
-pub const header: Text = "{(readings.observed_columns + derived_columns).join(",")}\n"
+pub const header: Text = (readings.observed_columns + derived_columns).join(",")
 
 fn cells_of(derived: Derived?) -> List<Text> {
   Derived { value, uncertainty } = derived else return ["", ""]
   [value.text(), uncertainty.to_fixed(2)]
 }
 
-// A line of CSV, with its line ending.
+// A line of CSV, without its line ending.
 pub fn Row.line(self) -> Text {
   flags = @flags.map(flag => flag.name).join(" ")
   cells = @observed + cells_of(@dew_point) + cells_of(@wet_bulb) + [flags]
   var line = ""
   csv.add_exact_row(edit line, cells, ',', line_ending: :lf)
-  line
+  line.trim_suffix("\n")
 }

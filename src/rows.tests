@@ -7,20 +7,18 @@ fn row(temperature: F64, humidity: F64, pressure: F64 = 1013.25, station: Str = 
 }
 
 test "a row has each value beside its uncertainty" {
-  expect row(20.0, 50.0).line() == "hill,9.27,1.00,13.84,0.58,\n"
-  expect row(20.0, 100.0, station: `a, "b"`).line() == "\"a, \"\"b\"\"\",20.00,0.70,20.00,0.60,\n"
+  expect row(20.0, 50.0).line() == "hill,9.27,1.00,13.84,0.58,"
+  expect row(20.0, 100.0, station: `a, "b"`).line() == "\"a, \"\"b\"\"\",20.00,0.70,20.00,0.60,"
 }
 
 test "a humidity outside 0 to 100 is flagged, and gives no values" {
-  expect row(20.0, each(-0.001, 100.001, -9999.0, 1e300)).line()
-    == "hill,,,,,humidity_out_of_range\n"
+  expect row(20.0, each(-0.001, 100.001, -9999.0, 1e300)).line() == "hill,,,,,humidity_out_of_range"
 }
 
 test "a temperature that the formulas don't cover, or a pressure that can't be, is flagged" {
-  expect row(each(-100.01, 100.01, -9999.0), 50.0).line() == "hill,,,,,temperature_out_of_range\n"
-  expect row(20.0, 50.0, each(0.0, -1.0, F64.infinity())).line()
-    == "hill,,,,,pressure_out_of_range\n"
-  expect row(-127.0, 255.0).line() == "hill,,,,,temperature_out_of_range humidity_out_of_range\n"
+  expect row(each(-100.01, 100.01, -9999.0), 50.0).line() == "hill,,,,,temperature_out_of_range"
+  expect row(20.0, 50.0, each(0.0, -1.0, F64.infinity())).line() == "hill,,,,,pressure_out_of_range"
+  expect row(-127.0, 255.0).line() == "hill,,,,,temperature_out_of_range humidity_out_of_range"
 }
 
 test "a pressure in the wrong unit is flagged, but still used" {
@@ -30,8 +28,8 @@ test "a pressure in the wrong unit is flagged, but still used" {
 }
 
 test "a value that's colder than the formulas reach is left out, with a flag" {
-  expect row(20.0, 0.0).line() == "hill,,,5.97,0.60,dew_point_below_range\n"
-  expect row(-100.0, 50.0).line() == "hill,,,,,dew_point_below_range wet_bulb_below_range\n"
+  expect row(20.0, 0.0).line() == "hill,,,5.97,0.60,dew_point_below_range"
+  expect row(-100.0, 50.0).line() == "hill,,,,,dew_point_below_range wet_bulb_below_range"
 }
 
 test "any numbers at all give a row" (temperature: F64, humidity: F64, pressure: F64) {

@@ -1,0 +1,45 @@
+// Prints a row or a rejection for each line of the day's readings.
+import io
+import ./fields { BadLine, Fault, Header }
+import ./readings { Reading }
+import ./rows { Row }
+import ./tolerances { Tolerances }
+
+type Outcome = blank | usable(Text) | rejected(Fault)
+
+fn reduce(line: Str, header: Header, tolerances: Tolerances) -> Outcome {
+  claim (result is :blank) == line.is_blank()
+
+  if line.is_blank() { return :blank }
+  reading = Reading.parse(header.record(line), tolerances) catch fault { return :rejected(fault) }
+  :usable(Row.of(reading).line())
+}
+
+spec fn output_of(outcome: Outcome) -> [u8] {
+  if outcome is :usable(row) { row.bytes + ['\n'] } else { [] }
+}
+
+// Takes the lines that follow the header, and returns how many it rejected.
+pub fn print(lines: [Str], header: Header, tolerances: Tolerances) -> Int {
+  // After the header comes one row for each usable line, in order, and nothing else.
+  claim io.printed()
+    == rows.header.bytes
+      + ['\n']
+      + lines.flat_map(line => output_of(reduce(line, header, tolerances)))
+  claim result == lines.count(line => reduce(line, header, tolerances) is :rejected(_))
+
+  Console.print(rows.header)
+  var rejected = 0
+  for index, line in lines {
+    match reduce(line, header, tolerances) {
+      :blank => {}
+      :usable(row) => Console.print(row)
+      :rejected(fault) => {
+        Log.line("psychro: rejected {BadLine { number: index + 2, fault }}")
+        rejected += 1
+      }
+    }
+  }
+
+  rejected
+}
