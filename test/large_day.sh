@@ -1,0 +1,32 @@
+#!/bin/sh
+# Runs a day of readings from 20,000 stations through $PROGRAM, and checks the rules on what it
+# prints. The readings cover the formulas' whole range, and crowd around freezing and saturation.
+set -eu
+
+printf 'model,quantity,tolerance\nS,temperature,0.5\nS,humidity,3\nS,pressure,1\n' > sensors
+
+awk 'BEGIN {
+  srand(1)
+  print "station,time,temperature_c,humidity_pct,pressure_hpa," \
+    "temperature_sensor,humidity_sensor,pressure_sensor"
+  for (n = 1; n <= 480000; n++) {
+    temperature = (rand() - 0.5) * (n % 2 ? 200 : n % 4 ? 20 : 0.1)
+    humidity = 100 - rand() * (n % 3 ? 100 : 0.05)
+    printf "%d,2027-01-06T12:00:00Z,%.4f,%.3f,%.1f,S,S,S\n",
+      n, temperature, humidity, 300 + rand() * 800
+  }
+}' > day
+
+"$PROGRAM" --tolerances sensors day > out
+
+awk -F, '
+  function refuse(why) { print why ": " $0; failed = 1; exit 1 }
+  NR == 1 { next }
+  $1 != NR - 1 { refuse("out of order") }
+  ($6 == "" || $8 == "") != ($10 != "") { refuse("the flags and the empty cells disagree") }
+  $6 == "" && $3 > -30 && $4 > 1 { refuse("no dew point") }
+  $6 != "" && !($8 != "" && $6 <= $8) { refuse("the wet bulb is below the dew point") }
+  $8 != "" && $8 > $3 { refuse("the wet bulb is above the air temperature") }
+  ($6 != "" && !($7 > 0)) || ($8 != "" && !($9 > 0)) { refuse("no uncertainty") }
+  END { if (!failed && NR != 480001) { print "expected 480001 lines, but got " NR; exit 1 } }
+' out
