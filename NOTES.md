@@ -2,7 +2,7 @@
 
 ## Open questions
 - **Is humidity below freezing measured against ice or against water?** The program takes it against ice, as SPEC.md uses the ice formula below freezing. Many sensors report it against water at every temperature. For those, the dew point comes out too low, by about 1.1 °C when the air is at -10 °C. But read against water, damp air below freezing would have a dew point over ice that's above the air temperature, which SPEC.md forbids.
-- **Does a flagged reading get a row?** Here it does, with its numbers as they were written and no derived values, since any value would come from clipping or would break rule 4.
+- **Does a humidity outside 0 to 100 percent get a row?** Here it does, with its numbers as they were written and no derived values, since those would come from clipping or would break rule 4.
 - **What do the files look like?** SPEC.md doesn't say. Both are CSV with a header, and each reading names the model of each of its three sensors.
 
 ## Rules that must always hold
@@ -12,3 +12,15 @@
 4. The dew point is never above the air temperature, and the wet bulb is always between the two, as they're printed.
 5. The dew point and the wet bulb solve their equations, over ice below freezing and over water above it.
 6. Each uncertainty comes from the tolerances of that reading's own sensors, each weighted by how strongly the value responds to it.
+
+## Other rules
+- A record is one line, so a quoted cell can't hold a line break. Blank lines are skipped, but they count in line numbers, and the header is line 1.
+- Spaces around a cell are dropped. Column names, models and quantities must match exactly, including their case.
+- A rejection names only the line's first bad field.
+- A line is also rejected if it has more or fewer cells than the header, if a sensor's model has no tolerance for that quantity, or if its station has a control character or isn't UTF-8.
+- Repeated readings aren't merged. Each gets its own row.
+- A bad line in the tolerances stops the run before any output. A negative tolerance is bad, and so is a second one for the same model and quantity.
+- A flag doesn't change the exit code. A row with an `_out_of_range` flag gets no other kind.
+- Derived numbers are rounded to the nearest hundredth, but a value goes down if the nearest would be above the air temperature.
+- Where a bulb could balance both as water above freezing and as ice below it, the water's temperature is given. Where an answer falls in the tiny step between the two formulas, it's 0 °C.
+- An uncertainty uses the slopes at the reading itself. So it leaves out the wet bulb's jump where it turns to ice, which is most of a degree in very dry air, and it's only rough for a dew point when the humidity is about as small as its tolerance.
