@@ -36,12 +36,12 @@ Saturation pressure follows Sonntag (1990), over ice below 0 °C and over water 
 An uncertainty is the root sum of squares of each sensor's tolerance times the value's slope with respect to that sensor.
 
 ## What's proved
-- After its header, the output is one row for each line that's found usable, in the input's order, and nothing else.
+- After its header, the output is one row for each line whose fields were all accepted, in the input's order, and nothing else.
 - A reading's temperature, humidity and pressure are the numbers written in their cells. If one is empty or isn't a number, the reading is refused, so none becomes a zero or is clipped.
 - A reading is flagged for humidity exactly when that's outside 0 to 100 percent, and then nothing is derived from it. No value is left out without a flag.
 - After rounding, the dew point is never above the wet bulb, and neither is above the air temperature.
 
 ## What's only tested
 - That the values are right. They're compared with published tables and with a slow model that uses other formulas, and the uncertainties with solving again for nudged inputs.
-- Splitting a line into cells, accepting every good line, the line number and the field in each rejection, the other flags, and writing a row's values as text.
+- Splitting a line into cells, finding a cell by its column's name, accepting every good line, the line number and the field in each rejection, the other flags, and writing a row's values as text.
 - That the search settles. It's also checked on every call, and the program stops if it doesn't.

@@ -10,6 +10,9 @@ type Outcome = blank | usable(Text) | rejected(Fault)
 fn reduce(line: Str, header: Header, tolerances: Tolerances) -> Outcome {
   claim (result is :blank) == line.is_blank()
 
+  // A line gets a row exactly when it's read as a reading, whatever its numbers are.
+  claim (result is :usable(_)) == (Reading.parse returned _)
+
   if line.is_blank() { return :blank }
   reading = Reading.parse(header.record(line), tolerances) catch fault { return :rejected(fault) }
   :usable(Row.of(reading).line())
