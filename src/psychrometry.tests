@@ -1,5 +1,3 @@
-import arrays
-
 fn air(temperature: F64, humidity: F64, pressure: F64 = 1013.25) -> Air<F64> {
   Air { temperature, humidity, pressure }
 }
@@ -131,16 +129,20 @@ test "each value solves its equation" (t: Hundredths, h: Permyriad, p: Hectopasc
   }
 }
 
-// How far both values move for each unit of `nudge`, found by solving again.
-fn slopes(weather: Air<F64>, nudge: Air<F64>) -> (F64, F64) {
-  size = 1e-3
-  [before, after] = arrays.map([-size, size], step => both(Air {
+fn nudged(weather: Air<F64>, nudge: Air<F64>, step: F64) -> Air<F64> {
+  Air {
     temperature: weather.temperature + step * nudge.temperature,
     humidity: weather.humidity + step * nudge.humidity,
     pressure: weather.pressure + step * nudge.pressure,
-  }))
+  }
+}
 
-  ((after.0 - before.0) / (2.0 * size), (after.1 - before.1) / (2.0 * size))
+// How far both values move for each unit of `nudge`, found by solving again.
+fn slopes(weather: Air<F64>, nudge: Air<F64>) -> (F64, F64) {
+  step = 1e-3
+  before = both(nudged(weather, nudge, -step))
+  after = both(nudged(weather, nudge, step))
+  ((after.0 - before.0) / (2.0 * step), (after.1 - before.1) / (2.0 * step))
 }
 
 test "an uncertainty combines what each sensor's tolerance would do by itself" {
