@@ -29,6 +29,7 @@ A row's flags are separated by spaces.
 | `pressure_out_of_range` | it's 0 or less | both values |
 | `unusual_pressure` | it's outside 300 to 1,100 hPa, so perhaps in another unit | nothing |
 | `dew_point_below_range`, `wet_bulb_below_range` | the value is below -100 °C, as the dew point is at 0 percent | that value |
+| `uncertainty_too_large` | an absurd tolerance, such as 1e308, overflows an uncertainty | that uncertainty |
 
 ## The method
 Saturation pressure follows Sonntag (1990), over ice below 0 °C and over water from there up. So below freezing the dew point is the frost point, the bulb is an ice bulb, and **humidity is taken as relative to ice** (see NOTES.md). The wet bulb follows the WMO's equation for a ventilated psychrometer. Newton's method solves for both.

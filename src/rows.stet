@@ -12,8 +12,11 @@ pub type Flag =
   | unusual_pressure
   | dew_point_below_range
   | wet_bulb_below_range
+  | uncertainty_too_large
 
-data Derived { value: Celsius, uncertainty: F64 }
+// A huge tolerance can overflow the uncertainty, which is then none.
+type Derived { value: Celsius, uncertainty: F64? }
+  claim if @uncertainty is some(uncertainty) { uncertainty.is_finite() }
 
 pub data Row {
   observed: List<Text>,
@@ -37,7 +40,14 @@ fn is_usual_pressure(pressure: F64) -> Bool { 300.0 <= pressure <= 1100.0 }
 
 fn rounded(estimate: Estimate?, air: Air<F64>) -> Derived? {
   Estimate { value, uncertainty } = try estimate
-  Derived { value: round_under(value, air.temperature), uncertainty }
+  Derived {
+    value: round_under(value, air.temperature),
+    uncertainty: if uncertainty.is_finite() { uncertainty } else { none },
+  }
+}
+
+fn lacks_uncertainty(derived: Derived?) -> Bool {
+  derived is some(Derived { uncertainty: none, .. })
 }
 
 pub fn Row.of(reading: Reading) -> Row {
@@ -58,8 +68,11 @@ pub fn Row.of(reading: Reading) -> Row {
       and dew_point.value <= wet_bulb.value
   }
 
-  // No value is left out without a flag.
+  // No value or uncertainty is left out without a flag.
   claim if result.dew_point is none or result.wet_bulb is none { result.flags.size > 0 }
+  claim result.flags.has(:uncertainty_too_large) == [result.dew_point, result.wet_bulb].any(
+    derived => derived is some(d) and d.uncertainty is none
+  )
 
   var flags = range_flags(reading.air)
   if not flags.is_empty() { return Row { observed: reading.observed, flags } }
@@ -72,12 +85,13 @@ pub fn Row.of(reading: Reading) -> Row {
     proof rounding.rounding_keeps_order(dew_point.value, wet_bulb.value, air.temperature)
   }
 
-  Row {
-    observed: reading.observed,
-    dew_point: rounded(solution.dew_point, reading.air),
-    wet_bulb: rounded(solution.wet_bulb, reading.air),
-    flags,
+  dew_point = rounded(solution.dew_point, reading.air)
+  wet_bulb = rounded(solution.wet_bulb, reading.air)
+  if lacks_uncertainty(dew_point) or lacks_uncertainty(wet_bulb) {
+    flags.push(:uncertainty_too_large)
   }
+
+  Row { observed: reading.observed, dew_point, wet_bulb, flags }
 }
 
 const derived_columns: [Str] = [
@@ -88,7 +102,7 @@ pub const header: Text = (readings.observed_columns + derived_columns).join(",")
 
 fn cells_of(derived: Derived?) -> List<Text> {
   Derived { value, uncertainty } = derived else return ["", ""]
-  [value.text(), uncertainty.to_fixed(2)]
+  [value.text(), uncertainty?.to_fixed(2) else ""]
 }
 
 // A line of CSV, without its line ending.

@@ -1,8 +1,16 @@
-fn row(temperature: F64, humidity: F64, pressure: F64 = 1013.25, station: Str = "hill") -> Row {
+const typical = Air { temperature: 0.5, humidity: 3.0, pressure: 1.0 }
+
+fn row(
+  temperature: F64,
+  humidity: F64,
+  pressure: F64 = 1013.25,
+  station: Str = "hill",
+  tolerance: Air<F64> = typical,
+) -> Row {
   Row.of(Reading {
     observed: [copy station],
     air: Air { temperature, humidity, pressure },
-    tolerance: Air { temperature: 0.5, humidity: 3.0, pressure: 1.0 },
+    tolerance,
   })
 }
 
@@ -32,7 +40,33 @@ test "a value that's colder than the formulas reach is left out, with a flag" {
   expect row(-100.0, 50.0).line() == "hill,,,,,dew_point_below_range wet_bulb_below_range"
 }
 
-test "any numbers at all give a row" (temperature: F64, humidity: F64, pressure: F64) {
-  line = row(temperature, humidity, pressure).line()
-  expect not line.contains("NaN") and not line.contains("Infinity")
+test "an uncertainty that's too large for a number is left out, with a flag" {
+  huge = row(20.0, 1.0, 1013.0, tolerance: Air { ..typical, humidity: 1e308 })
+  expect huge.line().starts_with("hill,-34.57,,6.15,1786")
+  expect huge.flags == [:uncertainty_too_large]
+}
+
+fn has_only_numbers(line: Str) -> Bool {
+  not line.contains("NaN") and not line.contains("Infinity")
+}
+
+test "any numbers at all give a row" (air: Air<F64>, tolerance: Air<F64>) {
+  expect has_only_numbers(
+    row(air.temperature, air.humidity, air.pressure, tolerance: each(typical, tolerance)).line()
+  )
+}
+
+// Drawn floats seldom land where values are derived, so this crosses the ends of those ranges.
+test "the most extreme air and tolerances give a row" {
+  sizes = [5e-324, 1e-300, 1e-6, 1.0, 1e6, 1e300, F64.max_value()]
+  for temperature in [-100.0, -99.999, -5e-324, 0.0, 5e-324, 0.01, 20.0, 100.0] {
+    for humidity in [0.0, 5e-324, 2e-6, 1.0, 99.995, 99.99999999999999, 100.0] {
+      for pressure in sizes {
+        for size in sizes {
+          tolerance = Air { temperature: size, humidity: size, pressure: size }
+          expect has_only_numbers(row(temperature, humidity, pressure, tolerance: tolerance).line())
+        }
+      }
+    }
+  }
 }
