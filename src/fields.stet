@@ -1,6 +1,7 @@
 // Reads the fields of a CSV line by their names. A record is always one line, so a stray quote
 // can't swallow the lines after it.
 import csv
+import system { no_limit }
 
 pub type Problem =
   | missing
@@ -52,7 +53,29 @@ fn column_name(names: [Text], position: Size) -> Text {
   "column {position + 1}"
 }
 
+// These three say how a line reads by RFC 4180, in the words of the csv package's own claims.
+spec fn content_of(line: Str) -> [u8] {
+  csv.skip_to_record(csv.without_bom(line.bytes, true), false)
+}
+
+pub spec fn is_csv(line: Str) -> Bool {
+  content_of(line).is_empty() or csv.is_record(content_of(line), ',', no_limit)
+}
+
+pub spec fn cells_in(line: Str) -> List<List<u8>> {
+  if content_of(line).is_empty() { [] } else { csv.cells_of(content_of(line), ',') }
+}
+
+// True if these are the line's cells, without the spaces around them.
+pub spec fn are_cells_of(cells: [Text], line: Str) -> Bool {
+  cells.size == cells_in(line).size
+    and every i in 0..cells.size { cells[i] == cells_in(line)[i].trim() }
+}
+
 fn split(line: Str, names: [Text]) -> List<Text> {
+  claim succeeds == is_csv(line)
+  claim if succeeds { are_cells_of(result, line) }
+
   var reader = csv.reader(line, ',')
   _ = reader.next() catch e {
     // The row ends with the cell that couldn't be read.
@@ -62,11 +85,16 @@ fn split(line: Str, names: [Text]) -> List<Text> {
   reader.row.map(cell => copy cell.trim())
 }
 
-pub type Header { names: List<Text> } where names.size > 0
+pub type Header { pub readonly names: List<Text> } where names.size > 0
 
 // The columns may be in any order, and there may be others.
 pub fn Header.parse(line: Str, required: [Str]) -> Header {
   require required.size > 0
+
+  claim succeeds
+    == (is_csv(line)
+      and every field in required { cells_in(line).count(cell => cell.trim() == field) == 1 })
+  claim if succeeds { are_cells_of(result.names, line) }
 
   names = split(line, [])
   for field in required {
@@ -87,11 +115,18 @@ pub fn Header.of_file(lines: [Str], required: [Str]) -> Header {
   Header.parse(lines.first() else "", required) catch fault { fail BadLine { number: 1, fault } }
 }
 
-pub type Record { names: [Text], cells: List<Text> } where cells.size == names.size
+pub type Record { pub readonly names: [Text], pub readonly cells: List<Text> }
+  where cells.size == names.size
 
 // A line with too few or too many cells is refused even if it has every required field, since its
 // cells may have shifted into the wrong columns.
 pub fn Header.record(self, line: Str) -> Record {
+  claim succeeds == (is_csv(line) and cells_in(line).size == @names.size)
+  claim if succeeds { result.names == @names and are_cells_of(result.cells, line) }
+  claim if is_csv(line) and @names.get(cells_in(line).size) is some(first_missing) {
+    fails Fault(fault) and (first_missing.is_empty() or fault.field == first_missing)
+  }
+
   cells = split(line, @names)
   if cells.size < @names.size {
     fail Fault { field: column_name(@names, cells.size), problem: :cut_short }
@@ -106,6 +141,8 @@ pub fn Header.record(self, line: Str) -> Record {
 
 // What's written in a required column.
 pub fn Record.cell(self, field: Str) -> Str {
+  claim any i in 0..@names.size { @names[i] == field and result == @cells[i] }
+
   position = @names.find_where(name => name == field) else panic("the header has this column")
   @cells[position]
 }
@@ -115,7 +152,12 @@ fn is_garbled(cell: Str) -> Bool {
   cell.chars.any(c => c == '\u{fffd}' or c.is_unsafe_to_print())
 }
 
+pub spec fn is_text(cell: Str) -> Bool {
+  not cell.is_empty() and every c in cell.chars { c != '\u{fffd}' and not c.is_unsafe_to_print() }
+}
+
 pub fn Record.text(self, field: Str) -> Str {
+  claim succeeds == is_text(@cell(field))
   claim if succeeds { result == @cell(field) and not result.is_empty() }
   claim if fails Fault(fault) { fault.field == field }
 
