@@ -16,7 +16,7 @@
 ## Other rules
 - A record is one line, so a quoted cell can't hold a line break. Blank lines are skipped, but they count in line numbers, and the header is line 1.
 - Spaces around a cell are dropped. Column names, models and quantities must match exactly, including their case.
-- A rejection names only the line's first bad field.
+- A rejection names only the line's first bad field, in the order that README.md lists the columns. If the line isn't CSV or has the wrong number of cells, it names the column where that shows.
 - A line is also rejected if it has more or fewer cells than the header, if a sensor's model has no tolerance for that quantity, or if its station has a control character or isn't UTF-8.
 - Repeated readings aren't merged. Each gets its own row.
 - A bad line in the tolerances stops the run before any output. A negative tolerance is bad, and so is a second one for the same model and quantity.

@@ -4,7 +4,7 @@ const good_cells: List<Str> = [
   "hill", "2027-01-06T14:00:00Z", "-3.50", "104", "990.1", "A", "B", "A",
 ]
 
-fn parse(cells: [Str]) -> Reading {
+fn parse(cells: [Str], header: [Str] = columns) -> Reading {
   tolerances = Tolerances.parse("""
     model,quantity,tolerance
     A,temperature,0.5
@@ -12,7 +12,7 @@ fn parse(cells: [Str]) -> Reading {
     B,temperature,2
     B,humidity,3
     """)
-  Reading.parse(Header.parse(columns.join(","), columns).record(cells.join(",")), tolerances)
+  Reading.parse(Header.parse(header.join(","), columns).record(cells.join(",")), tolerances)
 }
 
 fn parse_with(position: Size, cell: Str) -> Reading {
@@ -37,6 +37,32 @@ test "any field that's empty or garbled is named" {
   }
 
   panic("the line was accepted")
+}
+
+test "of two bad fields, the same one is named wherever their columns are" {
+  var cells = copy good_cells
+  (cells[2], cells[4]) = ("", "")
+  expect parse(cells) fails Fault { field: "temperature_c", .. }
+  expect parse(cells.reversed(), header: columns.reversed()) fails Fault {
+    field: "temperature_c",
+    ..,
+  }
+}
+
+// Reading a field panics if the header was let through without its column.
+test "a header needs every column that a reading uses" {
+  field = each(
+    "station",
+    "time",
+    "temperature_c",
+    "humidity_pct",
+    "pressure_hpa",
+    "temperature_sensor",
+    "humidity_sensor",
+    "pressure_sensor",
+  )
+  header = columns.map(name => if name == field { "other" } else { name })
+  expect parse(good_cells, header: header) fails Fault { problem: :not_in_header, .. }
 }
 
 test "a time has to exist, and say its offset" {
