@@ -112,6 +112,8 @@ pub fn Header.parse(line: Str, required: [Str]) -> Header {
 pub fn Header.of_file(lines: [Str], required: [Str]) -> Header {
   require required.size > 0
 
+  claim if succeeds { lines.size > 0 and are_cells_of(result.names, lines[0]) }
+
   Header.parse(lines.first() else "", required) catch fault { fail BadLine { number: 1, fault } }
 }
 

@@ -131,3 +131,44 @@ test "columns may come in any order, beside others" with scenarios {
       == CommandResult { stdout: "{output_header}{mild_row}" }
   })
 }
+
+type Model = a | b | c
+type Tenths = Int where 0 <= it <= 100
+
+fn tolerance_at(tenths: [Tenths; 9], model: Model, position: Size) -> F64 {
+  F64(tenths[3 * Int(model) + position]) / 10.0
+}
+
+// How far mild air's values move for each unit of temperature, humidity and pressure. These were
+// worked out by nudging each input and solving again by halving, in a separate program.
+const dew_point_slopes = [0.919173, 0.296745, 0.0]
+const wet_bulb_slopes = [0.822913, 0.138004, 0.002404]
+
+test "each row's uncertainties come from the models that its own line names" (
+  tenths: [Tenths; 9],
+  stations: List<[Model; 3]>,
+) with scenarios {
+  var sensors = "tolerance,model,quantity\n", input = copy input_header
+  for position, quantity in ["temperature", "humidity", "pressure"] {
+    for model in Model.all {
+      sensors += "{tolerance_at(tenths, model, position)},{model.name},{quantity}\n"
+    }
+  }
+
+  for models in stations {
+    input += "hill,{noon},20,50,1013.25,{models.map(model => model.name).join(",")}\n"
+  }
+
+  with_tool(() => {
+    write_file("sensors", sensors)
+    rows = run_command("-t sensors", input: input).stdout.lines().map(line => copy line)
+    expect rows.size == stations.size + 1
+    for index, models in stations {
+      for (column, slopes) in [(6, dew_point_slopes), (8, wet_bulb_slopes)] {
+        effects = List.filled_by(3, i => slopes[i] * tolerance_at(tenths, models[i], i))
+        printed = rows[index + 1].split(',').get(column)?.to_float() else panic("that's a number")
+        expect printed.is_near(effects.sum(effect => effect * effect).sqrt(), 0.00502)
+      }
+    }
+  })
+}

@@ -3,11 +3,24 @@ import ./fields { BadLine, Fault, Header, Record }
 
 pub type Quantity = temperature | humidity | pressure
 
-pub type Tolerances { by_sensor: Map<(Text, Quantity), F64> }
+const columns: [Str] = ["model", "quantity", "tolerance"]
+
+// A model, and what it measures.
+type Sensor = (Text, Quantity)
+
+pub type Tolerances { by_sensor: Map<Sensor, F64> }
 
 // In °C, percentage points or hPa. It's none if the model doesn't list this quantity.
 pub fn Tolerances.get(self, model: Str, quantity: Quantity) -> F64? {
+  claim every sensor: Sensor {
+    if sensor.0 == model and sensor.1 == quantity { identical(result, @by_sensor.get(sensor)) }
+  }
+
   @by_sensor.get((copy model, quantity))
+}
+
+spec fn is_about(record: Record, sensor: Sensor) -> Bool {
+  record.cell("model") == sensor.0 and record.cell("quantity") == sensor.1.name
 }
 
 fn Tolerances.add(edit self, record: Record) {
@@ -21,12 +34,38 @@ fn Tolerances.add(edit self, record: Record) {
   @by_sensor[(model, quantity)] = tolerance
 }
 
+// The tolerance that a line gives this sensor, if it gives one.
+spec fn stated(line: Str, header: Header, sensor: Sensor) -> F64? {
+  if not line.is_blank() and header.record(line) returns record and is_about(record, sensor) {
+    record.cell("tolerance").to_float()
+  } else {
+    none
+  }
+}
+
+// Each tolerance on the lines after the header is kept as it was written, and there are no others.
+spec fn holds_just(tolerances: Tolerances, header: Header, lines: [Str]) -> Bool {
+  every sensor: Sensor {
+    kept = tolerances.by_sensor.get(sensor)
+    (every i in 1..lines.size {
+      stated(lines[i], header, sensor) is none or identical(stated(lines[i], header, sensor), kept)
+    }) and (kept is none or any i in 1..lines.size { stated(lines[i], header, sensor) is not none })
+  }
+}
+
 // One bad line fails the whole file, since any reading might depend on it.
 pub fn Tolerances.parse(text: Str) -> Tolerances {
+  claim if succeeds {
+    Header.of_file(text.lines(), columns) returns header
+      and holds_just(result, header, text.lines())
+  }
+
   lines = text.lines()
-  header = Header.of_file(lines, ["model", "quantity", "tolerance"])
+  header = Header.of_file(lines, columns)
   var tolerances = Tolerances { by_sensor: Map() }
   for index, line in lines {
+    invariant holds_just(tolerances, header, lines[..index])
+
     if index == 0 or line.is_blank() { continue }
     tolerances.add(header.record(line)) catch fault { fail BadLine { number: index + 1, fault } }
   }
