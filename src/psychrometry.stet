@@ -98,9 +98,16 @@ fn estimate(unknown: Unknown, value: F64, air: Air<F64>, tolerance: Air<F64>) ->
 // An estimate is none if it's colder than the formulas reach, as the dew point of dry air is.
 pub data Solution { dew_point: Estimate?, wet_bulb: Estimate? }
 
+// True if the air holds less vapor than would saturate it at the coldest that the formulas reach.
+// The prover can't follow `exp`, so it's left to rows.tests that ordinary air never does.
+pub spec fn is_too_dry(air: Air<F64>) -> Bool {
+  saturation.pressure(:ice, coldest) - vapor_pressure(air) > 0.0
+}
+
 pub fn derive(air: Air<F64>, tolerance: Air<F64>) -> Solution {
   require coldest <= air.temperature <= hottest, 0.0 <= air.humidity <= 100.0, air.pressure > 0.0
 
+  claim (result.dew_point is none) == is_too_dry(air)
   claim if result.wet_bulb is some(wet_bulb) { coldest <= wet_bulb.value <= air.temperature }
   claim if result.dew_point is some(dew_point) {
     result.wet_bulb is some(wet_bulb) and coldest <= dew_point.value <= wet_bulb.value

@@ -1,6 +1,6 @@
 // The output row for one reading: its flags, and its derived values as they're printed.
 import csv
-import ./psychrometry { Air, Estimate }
+import ./psychrometry { Air, Estimate, is_too_dry }
 import ./readings { Reading }
 import ./rounding { Celsius, as_read, round_under }
 import ./saturation { coldest, hottest }
@@ -50,6 +50,14 @@ fn lacks_uncertainty(derived: Derived?) -> Bool {
   derived is some(Derived { uncertainty: none, .. })
 }
 
+// True if this is the estimate, to within a hundredth, with its own uncertainty.
+spec fn stands_for(derived: Derived?, estimate: Estimate?) -> Bool {
+  Estimate { value, uncertainty } = estimate else return derived is none
+  derived is some(shown)
+    and (as_read(shown.value) - value).abs() <= 0.0101
+    and (not uncertainty.is_finite() or identical(shown.uncertainty, some(uncertainty)))
+}
+
 pub fn Row.of(reading: Reading) -> Row {
   spec air = reading.air
   claim result.observed == reading.observed
@@ -73,6 +81,31 @@ pub fn Row.of(reading: Reading) -> Row {
   claim result.flags.has(:uncertainty_too_large) == [result.dew_point, result.wet_bulb].any(
     derived => derived is some(d) and d.uncertainty is none
   )
+
+  // The other flags mean what README.md says.
+  spec has_temperature = -100.0 <= air.temperature <= 100.0
+  spec has_pressure = air.pressure > 0.0 and air.pressure.is_finite()
+  spec is_in_range = has_temperature and 0.0 <= air.humidity <= 100.0 and has_pressure
+  claim result.flags.has(:temperature_out_of_range) == not has_temperature
+  claim result.flags.has(:pressure_out_of_range) == not has_pressure
+  claim result.flags.has(:unusual_pressure)
+    == (is_in_range and not (300.0 <= air.pressure <= 1100.0))
+  claim result.flags.has(:dew_point_below_range) == (is_in_range and result.dew_point is none)
+  claim result.flags.has(:wet_bulb_below_range) == (is_in_range and result.wet_bulb is none)
+
+  // Air that's in range gets both values, unless it's too dry to have a dew point.
+  claim if is_in_range and not is_too_dry(air) {
+    result.dew_point is not none and result.wet_bulb is not none
+  }
+
+  // The values are the ones solved for this reading's own air and tolerances.
+  claim if is_in_range {
+    solution = psychrometry.derive(air, reading.tolerance)
+    stands_for(result.dew_point, solution.dew_point)
+      and stands_for(result.wet_bulb, solution.wet_bulb)
+  } else {
+    result.dew_point is none and result.wet_bulb is none
+  }
 
   var flags = range_flags(reading.air)
   if not flags.is_empty() { return Row { observed: reading.observed, flags } }

@@ -70,3 +70,21 @@ test "the most extreme air and tolerances give a row" {
     }
   }
 }
+
+type Hundredths = Int where -7000 <= it <= 10_000
+type Permyriad = Int where 100 <= it <= 10_000
+type Hectopascals = Int where 300 <= it <= 1100
+
+fn is_complete(row: Row) -> Bool {
+  row.flags.is_empty()
+    and row.dew_point?.uncertainty is not none
+    and row.wet_bulb?.uncertainty is not none
+}
+
+test "ordinary air gets both values, and no flag" (t: Hundredths, h: Permyriad, p: Hectopascals) {
+  expect is_complete(row(F64(t) / 100.0, F64(h) / 100.0, F64(p)))
+}
+
+test "so does the driest ordinary air, at every temperature" {
+  for hundredths in -7000..=10_000 { expect is_complete(row(F64(hundredths) / 100.0, 1.0)) }
+}
