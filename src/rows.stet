@@ -131,7 +131,37 @@ const derived_columns: [Str] = [
   "dew_point_c", "dew_point_uncertainty_c", "wet_bulb_c", "wet_bulb_uncertainty_c", "flags",
 ]
 
-pub const header: Text = (readings.observed_columns + derived_columns).join(",")
+const columns: List<Str> = readings.observed_columns + derived_columns
+
+pub const header: Text = columns.join(",")
+
+// What a CSV reader finds under this column's name. It's none unless the line is a single record
+// with a cell for each column.
+spec fn cell_under(column: Str, line: Str) -> List<u8>? {
+  [cells] = csv.table_of(line.bytes + ['\n'], ',') else return none
+  if cells.size == columns.size { cells.get(try columns.find(column)) } else { none }
+}
+
+spec fn value_text(derived: Derived?) -> [u8] {
+  if derived is some(shown) { shown.value.text().bytes } else { [] }
+}
+
+spec fn uncertainty_text(derived: Derived?) -> [u8] {
+  if derived?.uncertainty is some(uncertainty) { uncertainty.to_fixed(2).bytes } else { [] }
+}
+
+// True if the line has each part of the row under its own column.
+pub spec fn shows(line: Str, row: Row) -> Bool {
+  row.observed.size == readings.observed_columns.size
+    and (every i, column in readings.observed_columns {
+      cell_under(column, line) == some(row.observed[i].bytes)
+    })
+    and cell_under("dew_point_c", line) == some(value_text(row.dew_point))
+    and cell_under("dew_point_uncertainty_c", line) == some(uncertainty_text(row.dew_point))
+    and cell_under("wet_bulb_c", line) == some(value_text(row.wet_bulb))
+    and cell_under("wet_bulb_uncertainty_c", line) == some(uncertainty_text(row.wet_bulb))
+    and cell_under("flags", line) == some(row.flags.map(flag => flag.name.bytes).join(" "))
+}
 
 fn cells_of(derived: Derived?) -> List<Text> {
   Derived { value, uncertainty } = derived else return ["", ""]
@@ -140,9 +170,13 @@ fn cells_of(derived: Derived?) -> List<Text> {
 
 // A line of CSV, without its line ending.
 pub fn Row.line(self) -> Text {
+  claim if @observed.size == readings.observed_columns.size { shows(result, self) }
+
   flags = @flags.map(flag => flag.name).join(" ")
   cells = @observed + cells_of(@dew_point) + cells_of(@wet_bulb) + [flags]
   var line = ""
   csv.add_exact_row(edit line, cells, ',', line_ending: :lf)
+  proof csv.row_round_trip(cells, ',', "\n", [], false)
+  proof csv.table_splits_at_first_record(cells, line.bytes, ',')
   line.trim_suffix("\n")
 }
