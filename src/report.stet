@@ -1,7 +1,7 @@
 // Prints a row or a rejection for each line of the day's readings.
 import io
 import ./fields { BadLine, Fault, Header }
-import ./readings { Reading }
+import ./readings { Reading, first_bad_field }
 import ./rows { Row }
 import ./tolerances { Tolerances }
 
@@ -12,6 +12,25 @@ fn reduce(line: Str, header: Header, tolerances: Tolerances) -> Outcome {
 
   // A line gets a row exactly when it's read as a reading, whatever its numbers are.
   claim (result is :usable(_)) == (Reading.parse returned _)
+
+  // That's whenever it has a cell for each column and no bad field. Otherwise the fault is named.
+  claim if not line.is_blank() {
+    if header.record(line) returns record {
+      match first_bad_field(record, tolerances) {
+        none => result is :usable(_)
+        some(field) => result is :rejected(fault) and fault.field == field
+      }
+    } else {
+      header.record(line) fails Fault(fault) and result == :rejected(fault)
+    }
+  }
+
+  // The text is the row of this line's own reading.
+  claim if result is :usable(text) {
+    header.record(line) returns record
+      and Reading.parse(record, tolerances) returns reading
+      and rows.shows(text, Row.of(reading))
+  }
 
   if line.is_blank() { return :blank }
   reading = Reading.parse(header.record(line), tolerances) catch fault { return :rejected(fault) }
