@@ -23,6 +23,8 @@ pub data Fault { field: Text, problem: Problem }
 
 pub Fault is Shown {
   fn text(self) -> LogLine {
+    claim result.text().starts_with(quoted_line(@field).text())
+
     match @problem {
       :missing => "{@field} is missing"
       :cut_short => "{@field} is missing, as the line has fewer cells than the header"

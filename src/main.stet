@@ -5,7 +5,7 @@
 import cli
 import io
 import system { Stdout }
-import ./fields { Header }
+import ./fields { Header, are_cells_of }
 import ./readings
 import ./report
 import ./tolerances { Tolerances }
@@ -22,6 +22,31 @@ Options is cli.Cli { tolerances as "-t --tolerances FILE", readings as "READINGS
 fn read_text(path: Path?) -> Text { io.reader_or_stdin(path).read_all().utf8_lossy() }
 
 fn main() -> u8 {
+  // The report is given every line of the readings, so its line numbers are the file's.
+  claim before report.print(lines, header, tolerances) {
+    last read_text(_) returned text
+      and lines == text.lines()
+      and are_cells_of(header.names, lines[0])
+      and last Tolerances.parse returned parsed
+      and identical(parsed, tolerances)
+  }
+
+  // Nothing else writes to standard output, but for the help.
+  claim report.print.calls.size <= 1
+  claim never uses Stdout except [report.print, cli.read, cli.report, Stdout.flush]
+
+  // Exit code 0 never hides a rejected line or lost output.
+  claim after report.print(_, _, _) returned _ { Stdout.flush called }
+  claim if Stdout.flush returned :failed(_) {
+    result == 3
+  } else {
+    every report.print(_, _, _) returned rejected {
+      result == if rejected > 0 { 1 } else { 0 }
+    }
+  }
+
+  claim if report.print never called { cli.report called or result == 2 }
+
   options = cli.read<Options>("psychro") catch e { return cli.report(e) }
   tolerances = Tolerances.parse(read_text(options.tolerances.path())) catch e {
     return io.report(2, "psychro: can't use the tolerances: {e}")
@@ -36,7 +61,7 @@ fn main() -> u8 {
     return io.report(2, "psychro: can't use the readings: {e}")
   }
 
-  rejected = report.print(lines[1..], header, tolerances)
+  rejected = report.print(lines, header, tolerances)
 
   // Without this, a full disk could look like a run that only rejected some lines.
   if Stdout.flush() is :failed(_) { return io.report(3, "psychro: the output is incomplete") }

@@ -41,23 +41,50 @@ spec fn output_of(outcome: Outcome) -> [u8] {
   if outcome is :usable(row) { row.bytes + ['\n'] } else { [] }
 }
 
-// Takes the lines that follow the header, and returns how many it rejected.
+fn rejection(number: Int, fault: Fault) -> LogLine {
+  claim result.text() == "psychro: rejected line {number}: " + fault.text().text()
+
+  "psychro: rejected {BadLine { number, fault }}"
+}
+
+// Takes all of the file's lines, and returns how many it rejected.
 pub fn print(lines: [Str], header: Header, tolerances: Tolerances) -> Int {
+  require lines.size > 0
+
   // After the header comes one row for each usable line, in order, and nothing else.
   claim io.printed()
     == rows.header.bytes
       + ['\n']
-      + lines.flat_map(line => output_of(reduce(line, header, tolerances)))
-  claim result == lines.count(line => reduce(line, header, tolerances) is :rejected(_))
+      + lines[1..].flat_map(line => output_of(reduce(line, header, tolerances)))
+  claim result == lines[1..].count(line => reduce(line, header, tolerances) is :rejected(_))
+
+  // Each rejected line is reported once, in order, with its own number and fault.
+  claim Log.line.calls.size == result
+  claim before Log.line(message) {
+    any index in 1..lines.size {
+      reduce(lines[index], header, tolerances) is :rejected(fault)
+        and message == rejection(index + 1, fault)
+        and Log.line.calls.size
+          == lines[1..index].count(line => reduce(line, header, tolerances) is :rejected(_))
+    }
+  }
 
   Console.print(rows.header)
   var rejected = 0
-  for index, line in lines {
-    match reduce(line, header, tolerances) {
+  for index in 1..lines.size {
+    invariant rejected
+      == lines[1..index].count(line => reduce(line, header, tolerances) is :rejected(_))
+    invariant Log.line.calls.size == rejected
+    invariant io.printed()
+      == rows.header.bytes
+        + ['\n']
+        + lines[1..index].flat_map(line => output_of(reduce(line, header, tolerances)))
+
+    match reduce(lines[index], header, tolerances) {
       :blank => {}
       :usable(row) => Console.print(row)
       :rejected(fault) => {
-        Log.line("psychro: rejected {BadLine { number: index + 2, fault }}")
+        Log.line(rejection(index + 1, fault))
         rejected += 1
       }
     }
