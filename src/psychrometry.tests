@@ -178,3 +178,22 @@ test "an uncertainty is finite and above zero" (t: Hundredths, h: Permyriad, p: 
     }
   }
 }
+
+test "a value is left out just where the slow model puts it below the formulas' range" {
+  for degrees in -100..=-60 {
+    for humidity in [0.01, 0.3, 1.0, 20.0, 80.0, 99.0] {
+      weather = air(F64(degrees), humidity)
+      solution = derive(weather, typical)
+      (dew_point, wet_bulb) = model(weather)
+
+      // The two formulas differ a little, so right at the limit either answer will do.
+      if not dew_point.is_near(-100.0, 0.02) {
+        expect (solution.dew_point is none) == (dew_point < -100.0)
+      }
+
+      if not wet_bulb.is_near(-100.0, 0.02) {
+        expect (solution.wet_bulb is none) == (wet_bulb < -100.0)
+      }
+    }
+  }
+}
