@@ -135,6 +135,9 @@ const columns: List<Str> = readings.observed_columns + derived_columns
 
 pub const header: Text = columns.join(",")
 
+// The printed header has the names that `shows` goes by, in the same order.
+claim header == columns.join(",")
+
 // What a CSV reader finds under this column's name. It's none unless the line is a single record
 // with a cell for each column.
 spec fn cell_under(column: Str, line: Str) -> List<u8>? {
