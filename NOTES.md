@@ -18,6 +18,7 @@
 - Spaces around a cell are dropped. Column names, models and quantities must match exactly, including their case.
 - A rejection names only the line's first bad field, in the order that README.md lists the columns. If the line isn't CSV or has the wrong number of cells, it names the column where that shows.
 - A line is also rejected if it has more or fewer cells than the header, if a sensor's model has no tolerance for that quantity, or if its station has a control character or isn't UTF-8.
+- A number is read as the nearest 64-bit float, and the rules apply to that. So a humidity of 100.000000000000001 counts as 100.
 - Repeated readings aren't merged. Each gets its own row.
 - A bad line in the tolerances stops the run before any output. A negative tolerance is bad, and so is a second one for the same model and quantity.
 - A flag doesn't change the exit code. A row with an `_out_of_range` flag gets no other kind.

@@ -12,7 +12,7 @@ That prints these rows, and on standard error `psychro: rejected line 4: "humidi
     ridge,2027-01-06T12:00:00Z,-8.4,71,842.6,-12.25,1.08,-9.58,0.94,
     ridge,2027-01-06T13:00:00Z,-7.9,103,842.1,,,,,humidity_out_of_range
 
-With no file of readings, it reads standard input. It exits with 0 if every reading got a row, 1 if it rejected any, 2 if an option or a whole file can't be used, and 3 if output was lost.
+With no file of readings, it reads standard input. It exits with 0 if every reading got a row, 1 if it rejected any, 2 if an option or a whole file can't be used, and 3 if output was lost. A closed pipe ends it with 141.
 
 ## The files
 Both are CSV with a header. Their columns may be in any order, and other columns are ignored.
@@ -37,12 +37,35 @@ Saturation pressure follows Sonntag (1990), over ice below 0 °C and over water 
 An uncertainty is the root sum of squares of each sensor's tolerance times the value's slope with respect to that sensor.
 
 ## What's proved
-- After its header, the output is one row for each line whose fields were all accepted, in the input's order, and nothing else.
-- A reading's temperature, humidity and pressure are the numbers written in their cells. If one is empty or isn't a number, the reading is refused, so none becomes a zero or is clipped.
-- A reading is flagged for humidity exactly when that's outside 0 to 100 percent, and then nothing is derived from it. No value is left out without a flag.
+**Lines**
+- After its header, the output is one row for each accepted line, in the input's order, and nothing else.
+- A line that isn't blank is accepted exactly when it's well-formed CSV, has a cell for each column, and has no bad field.
+- Every other line that isn't blank gets one rejection, which starts with its number in the file. A bad field is named, and so is the first missing column of a line that's cut short.
+- If a run gets as far as printing its header, the exit code is 3 if output was lost, or else 1 if a line was rejected, or else 0.
+
+**Readings**
+- A reading's temperature, humidity and pressure are the numbers written under those columns. If one is empty or isn't a number, the line is rejected, so none becomes a zero or is clipped.
+- Its three tolerances are the ones that the tolerances file lists for its own three sensors.
+
+**Rows**
+- A row reads back as one CSV record, with each cell under its own column. It repeats what its line observed, and has the values solved for that line's air and tolerances, to about a hundredth.
+- The three `_out_of_range` flags and `unusual_pressure` are raised exactly when the table says, except that a row with one of the three doesn't get `unusual_pressure`. Nothing is derived for such a row.
+- Any other row has both values, unless its air holds less vapor than saturates it at -100 °C. No value or uncertainty is left out without a flag, and every printed uncertainty is finite.
 - After rounding, the dew point is never above the wet bulb, and neither is above the air temperature.
 
+**Where the proofs stop**
+- They're about runs that don't panic, and they rely on the claims of Stet's own libraries, such as its CSV reader and writer.
+- They start from each file's text. Opening the right file and decoding its bytes are only tested.
+- They're about numbers as 64-bit floats, so a digit past the fifteenth may be lost. That a value's printed digits read back as that value is tested, for every hundredth in range.
+- The prover can't follow `exp` or `ln`, so nothing is proved about what the formulas give.
+
 ## What's only tested
-- That the values are right. They're compared with published tables and with a slow model that uses other formulas, and the uncertainties with solving again for nudged inputs.
-- Splitting a line into cells, finding a cell by its column's name, accepting every good line, the line number and the field in each rejection, the other flags, and writing a row's values as text.
-- That the search settles. It's also checked on every call, and the program stops if it doesn't.
+- That the values are right, and that they switch to ice at freezing. They're compared with published tables and with a slow model that uses other formulas.
+- That the uncertainties weigh each tolerance rightly. They're compared with solving again for nudged inputs, and in whole runs with several sensor models.
+- That air from -70 °C and 1 percent up has enough vapor for both values, and that a value which is left out really is below -100 °C.
+- That a value is rounded to the nearest hundredth where it can be.
+- Which column is named for broken CSV or extra cells, and the reason that a rejection gives.
+- That good files are accepted, and that a bad line in the tolerances stops the run.
+
+## What's checked as it runs
+The program panics if a search doesn't settle, or if it looks for a column that the header wasn't required to have. No test has reached either, even with the most extreme air.
