@@ -41,6 +41,18 @@ test "a bad line is named, and the lines around it are kept" with scenarios {
   })
 }
 
+test "a station that's only a space of another kind is missing" with scenarios {
+  space = each("\u{a0}", "\u{3000}", "\u{200b}")
+  input = "{input_header}{space},{noon},20,50,1013.25,T,H,P\n{mild_line}"
+  with_tool(() => {
+    expect run_command("-t sensors", input: input) == CommandResult {
+      exit_code: 1,
+      stdout: "{output_header}{mild_row}",
+      stderr: "psychro: rejected line 2: \"station\" is missing\n",
+    }
+  })
+}
+
 fn refusal(reason: Str) -> CommandResult {
   CommandResult { exit_code: 2, stderr: "psychro: can't use the {reason}\n" }
 }
