@@ -157,13 +157,15 @@ fn is_garbled(cell: Str) -> Bool {
 }
 
 pub spec fn is_text(cell: Str) -> Bool {
-  not cell.is_empty() and every c in cell.chars { c != '\u{fffd}' and not c.is_unsafe_to_print() }
+  not cell.is_blank() and every c in cell.chars { c != '\u{fffd}' and not c.is_unsafe_to_print() }
 }
 
+// A cell is missing if it has nothing but spaces, of any kind.
 pub fn Record.text(self, field: Str) -> Str {
   claim succeeds == is_text(@cell(field))
-  claim if succeeds { result == @cell(field) and not result.is_empty() }
+  claim if succeeds { result == @cell(field) and not result.is_blank() }
   claim if fails Fault(fault) { fault.field == field }
+  claim if fails Fault(fault) { (fault.problem is :missing) == @cell(field).is_blank() }
 
   cell = @cell(field)
   if cell.is_empty() { fail Fault { field, problem: :missing } }
@@ -176,6 +178,7 @@ pub fn Record.number(self, field: Str) -> F64 {
   claim succeeds == (@cell(field).to_float() is not none)
   claim if succeeds { identical(some(result), @cell(field).to_float()) }
   claim if fails Fault(fault) { fault.field == field }
+  claim if fails Fault(fault) { (fault.problem is :missing) == @cell(field).is_blank() }
 
   cell = @cell(field)
   cell.to_float()

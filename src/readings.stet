@@ -62,6 +62,9 @@ pub fn Reading.parse(record: Record, tolerances: Tolerances) -> Reading {
     first_bad_field(record, tolerances) is some(field) and fault.field == field
   }
 
+  // No reading reaches the archive without a station.
+  claim if succeeds { not record.cell("station").is_blank() }
+
   // Each number is the one on the line: not a zero in its place, and not clipped.
   claim if succeeds {
     is_written(record, "temperature_c", result.air.temperature)
