@@ -16,6 +16,7 @@
 ## Other rules
 - A record is one line, so a quoted cell can't hold a line break. Blank lines are skipped, but they count in line numbers, and the header is line 1.
 - Spaces around a cell are dropped. Column names, models and quantities must match exactly, including their case.
+- A cell is missing if it has nothing but spaces of any kind, such as no-break or zero-width ones.
 - A rejection names only the line's first bad field, in the order that README.md lists the columns. If the line isn't CSV or has the wrong number of cells, it names the column where that shows.
 - A line is also rejected if it has more or fewer cells than the header, if a sensor's model has no tolerance for that quantity, or if its station has a control character or isn't UTF-8.
 - A number is read as the nearest 64-bit float, and the rules apply to that. So a humidity of 100.000000000000001 counts as 100.

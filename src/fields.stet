@@ -51,7 +51,7 @@ pub BadLine is Shown {
 }
 
 fn column_name(names: [Text], position: Size) -> Text {
-  if names.get(position) is some(name) and not name.is_empty() { return name }
+  if names.get(position) is some(name) and not name.is_blank() { return name }
   "column {position + 1}"
 }
 
@@ -128,7 +128,7 @@ pub fn Header.record(self, line: Str) -> Record {
   claim succeeds == (is_csv(line) and cells_in(line).size == @names.size)
   claim if succeeds { result.names == @names and are_cells_of(result.cells, line) }
   claim if is_csv(line) and @names.get(cells_in(line).size) is some(first_missing) {
-    fails Fault(fault) and (first_missing.is_empty() or fault.field == first_missing)
+    fails Fault(fault) and (first_missing.is_blank() or fault.field == first_missing)
   }
 
   cells = split(line, @names)
@@ -168,7 +168,7 @@ pub fn Record.text(self, field: Str) -> Str {
   claim if fails Fault(fault) { (fault.problem is :missing) == @cell(field).is_blank() }
 
   cell = @cell(field)
-  if cell.is_empty() { fail Fault { field, problem: :missing } }
+  if cell.is_blank() { fail Fault { field, problem: :missing } }
   if is_garbled(cell) { fail Fault { field, problem: :garbled } }
   cell
 }
@@ -182,5 +182,5 @@ pub fn Record.number(self, field: Str) -> F64 {
 
   cell = @cell(field)
   cell.to_float()
-    else fail Fault { field, problem: if cell.is_empty() { :missing } else { :not_a_number(cell) } }
+    else fail Fault { field, problem: if cell.is_blank() { :missing } else { :not_a_number(cell) } }
 }

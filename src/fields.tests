@@ -14,7 +14,7 @@ test "a field is found by its name, without its spaces or quotes" {
 }
 
 test "what isn't a number is never a zero" {
-  expect fault_in(each("1,,3", "1, ,3", `1,"",3`)) == `"b" is missing`
+  expect fault_in(each("1,,3", "1, ,3", `1,"",3`, "1,\u{a0},3")) == `"b" is missing`
   cell = each("NaN", "inf", "1e999", "-", ".", "0x10", "2O", "20C", "1 2")
   expect number_in("1,{cell},3") fails Fault { field: "b", problem: :not_a_number(_) }
 }
@@ -22,7 +22,10 @@ test "what isn't a number is never a zero" {
 test "a line must have a cell for each column" {
   expect fault_in("1,2") == `"c" is missing, as the line has fewer cells than the header`
   expect fault_in("1,2,5,3") == `"c" should be last, but the line has more cells than the header`
-  expect number_in("1,2", header: "a,b,") fails Fault { field: "column 3", problem: :cut_short }
+  expect number_in("1,2", header: each("a,b,", "a,b,\u{a0}")) fails Fault {
+    field: "column 3",
+    problem: :cut_short,
+  }
 }
 
 test "a stray quote or CR is blamed on its own field" {

@@ -16,6 +16,7 @@ test "a model has a tolerance for each quantity that it lists, and no other" {
 test "a bad line is named, along with its field" {
   expect refusal("") == `line 1: "model" isn't in the header`
   expect refusal("{header}\nA,humidity,") == `line 3: "tolerance" is missing`
+  expect refusal("{header}\u{a0},humidity,2") == `line 2: "model" is missing`
   expect refusal("{header}A,humidity,2%") == `line 2: "tolerance" isn't a number: "2%"`
   expect refusal("{header}A,humidity,-2") == `line 2: "tolerance" is negative`
   expect refusal("{header}A,wind,2")
