@@ -50,12 +50,17 @@ fn lacks_uncertainty(derived: Derived?) -> Bool {
   derived is some(Derived { uncertainty: none, .. })
 }
 
-// True if this is the estimate, to within a hundredth, with its own uncertainty.
+// True if this is the estimate, to within a hundredth, with its own uncertainty. Nothing
+// stands in for an uncertainty that overflowed.
 spec fn stands_for(derived: Derived?, estimate: Estimate?) -> Bool {
   Estimate { value, uncertainty } = estimate else return derived is none
   derived is some(shown)
     and (as_read(shown.value) - value).abs() <= 0.0101
-    and (not uncertainty.is_finite() or identical(shown.uncertainty, some(uncertainty)))
+    and if uncertainty.is_finite() {
+      identical(shown.uncertainty, some(uncertainty))
+    } else {
+      shown.uncertainty is none
+    }
 }
 
 pub fn Row.of(reading: Reading) -> Row {
