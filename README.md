@@ -12,10 +12,10 @@ That prints these rows, and on standard error `psychro: rejected line 4: "humidi
     ridge,2027-01-06T12:00:00Z,-8.4,71,842.6,-12.25,1.08,-9.58,0.94,
     ridge,2027-01-06T13:00:00Z,-7.9,103,842.1,,,,,humidity_out_of_range
 
-With no file of readings, it reads standard input. It exits with 0 if every reading got a row, 1 if it rejected any, 2 if an option or a whole file can't be used, and 3 if output was lost. A closed pipe ends it with 141.
+With no file of readings, it reads standard input. It exits with 0 if every reading got a row, 1 if it rejected any, 2 if an option or a whole file can't be used, and 3 if rows couldn't be written. A closed pipe ends it with 141. If standard error can't be written, the rejections are lost, and the exit code is still 1.
 
 ## The files
-Both are CSV with a header. Their columns may be in any order, and other columns are ignored.
+Both are CSV with a header. Their columns may be in any order, and other columns are ignored, though they must be well-formed CSV too.
 
 - **Tolerances** have `model`, `quantity` (`temperature`, `humidity` or `pressure`) and `tolerance` (± °C, percentage points or hPa).
 - **Readings** have `station`, `time` (RFC 3339), `temperature_c`, `humidity_pct`, `pressure_hpa` (at the station, not reduced to sea level), and each sensor's model in `temperature_sensor`, `humidity_sensor` and `pressure_sensor`.
@@ -41,16 +41,17 @@ An uncertainty is the root sum of squares of each sensor's tolerance times the v
 - After its header, the output is one row for each accepted line, in the input's order, and nothing else.
 - A line that isn't blank is accepted exactly when it's well-formed CSV, has a cell for each column, and has no bad field.
 - Every other line that isn't blank gets one rejection, which starts with its number in the file. A bad field is named, and so is the first missing column of a line that's cut short.
-- If a run gets as far as printing its header, the exit code is 3 if output was lost, or else 1 if a line was rejected, or else 0.
+- If a run gets as far as printing its header, the exit code is 3 if standard output couldn't be written, or else 1 if a line was rejected, or else 0.
 
 **Readings**
 - A reading's temperature, humidity and pressure are the numbers written under those columns. If one is empty or isn't a number, the line is rejected, so none becomes a zero or is clipped.
+- A reading always has a station, which is more than spaces.
 - Its three tolerances are the ones that the tolerances file lists for its own three sensors.
 
 **Rows**
 - A row reads back as one CSV record, with each cell under its own column. It repeats what its line observed, and has the values solved for that line's air and tolerances, to about a hundredth.
 - The three `_out_of_range` flags and `unusual_pressure` are raised exactly when the table says, except that a row with one of the three doesn't get `unusual_pressure`. Nothing is derived for such a row.
-- Any other row has both values, unless its air holds less vapor than saturates it at -100 °C. No value or uncertainty is left out without a flag, and every printed uncertainty is finite.
+- Any other row has both values, unless its air holds less vapor than saturates it at -100 °C. No value or uncertainty is left out without a flag. An uncertainty that overflows is left out, and every other one is printed.
 - After rounding, the dew point is never above the wet bulb, and neither is above the air temperature.
 
 **Where the proofs stop**
