@@ -184,3 +184,50 @@ test "each row's uncertainties come from the models that its own line names" (
     }
   })
 }
+
+const network_tolerances = """
+  model,quantity,tolerance
+  DHT22,temperature,0.5
+  DHT22,humidity,2
+  BME280,temperature,1.0
+  BME280,humidity,3
+  BME280,pressure,1.0
+  BMP180,pressure,2.5
+  """
+
+const harbor_file = "{input_header}harbor,{noon},20.0,50,1013.2,DHT22,DHT22,BMP180\n"
+const harbor_row = "harbor,{noon},20.0,50,1013.2,9.27,0.75,13.84,0.50,\n"
+const ridge_file = "{input_header}ridge,{noon},-8.4,71,842.6,BME280,BME280,BME280\n"
+const ridge_row = "ridge,{noon},-8.4,71,842.6,-12.25,1.08,-9.58,0.94,\n"
+
+// The mill has its humidity before its temperature.
+const mill_header = "station,time,humidity_pct,temperature_c,pressure_hpa,temperature_sensor,humidity_sensor,pressure_sensor\n"
+
+const mill_lines: [Str] = [
+  "mill,2027-01-06T12:00:00Z,50,20.0,1013.2,DHT22,DHT22,BMP180\n",
+  "mill,2027-01-06T13:00:00Z,62,17.5,1012.6,DHT22,DHT22,BMP180\n",
+]
+
+const mill_rows: [Str] = [
+  "mill,2027-01-06T12:00:00Z,20.0,50,1013.2,9.27,0.75,13.84,0.50,\n",
+  "mill,2027-01-06T13:00:00Z,17.5,62,1012.6,10.15,0.67,13.26,0.50,\n",
+]
+
+fn run_joined(parts: [Str]) -> CommandResult {
+  write_file("sensors", network_tolerances)
+  run_command("--tolerances sensors", input: parts.join(""))
+}
+
+test "each joined file is read by its own header" with scenarios {
+  with_tool(() => {
+    expect run_joined([harbor_file, mill_header, mill_lines.join(""), ridge_file])
+      == CommandResult { stdout: "{output_header}{harbor_row}{mill_rows.join("")}{ridge_row}" }
+  })
+}
+
+test "a repeated header isn't rejected, even with no readings under it" with scenarios {
+  with_tool(() => {
+    expect run_joined([harbor_file, input_header, ridge_file, input_header])
+      == CommandResult { stdout: "{output_header}{harbor_row}{ridge_row}" }
+  })
+}
