@@ -1,4 +1,5 @@
 // These tests run the real main on a simulated machine.
+import random
 import server/scenarios { CommandResult, run_command, start_command, write_file }
 
 const tolerance_file = """
@@ -229,5 +230,94 @@ test "a repeated header isn't rejected, even with no readings under it" with sce
   with_tool(() => {
     expect run_joined([harbor_file, input_header, ridge_file, input_header])
       == CommandResult { stdout: "{output_header}{harbor_row}{ridge_row}" }
+  })
+}
+
+// In README.md's order.
+const required_names: [Str] = [
+  "station", "time", "temperature_c", "humidity_pct", "pressure_hpa", "temperature_sensor",
+  "humidity_sensor", "pressure_sensor",
+]
+
+type Few = Int where 0 <= it <= 2
+
+// A volunteer's file, with its columns in any order.
+data SentFile {
+  order_seed: u64,
+  other_columns: Few,
+  byte_order_marks: Few,  // A tool that doesn't know of the first mark adds a second.
+  quotes_names: Bool,
+  is_from_windows: Bool,
+  humidities: List<u8?>,  // One for each line, which is blank if it's none.
+}
+
+// The file has each required column as many times as `copies` says.
+fn SentFile.text(self, copies: [Few; 8] = [1; 8]) -> Text {
+  var positions = List<Int>.filled(@other_columns, 8), rng = random.new(@order_seed)
+  for position, count in copies { positions.grow_by(count, position) }
+  rng.shuffle(edit positions)
+
+  names = positions.map(position => required_names.get(position) else "note")
+  header = if @quotes_names { "\"{names.join(`","`)}\"" } else { names.join(",") }
+  var text = "{"\u{feff}".repeat(@byte_order_marks)}{header}\n"
+  for line in @humidities {
+    if line is some(humidity) {
+      cells: [Text] = ["hill", noon, "20", "{humidity}", "990", "T", "H", "P", `"fog, sun"`]
+      text += positions.map(position => copy cells[position]).join(",")
+    }
+
+    text += "\n"
+  }
+
+  if @is_from_windows { text.replace("\n", "\r\n") } else { text }
+}
+
+fn rows_alone(file: SentFile) -> Text {
+  result = run_command("-t sensors", input: file.text())
+  expect result.exit_code == 0
+  result.stdout.strip_prefix(output_header) else panic("the output starts with its header")
+}
+
+test "joined files give just the rows that they give one at a time" (
+  first: SentFile,
+  others: List<SentFile>,
+) with scenarios {
+  files = [first] + others
+  with_tool(() => {
+    expect run_command("-t sensors", input: files.map(file => file.text()).join(""))
+      == CommandResult { stdout: output_header + files.map(file => rows_alone(file)).join("") }
+  })
+}
+
+// Each slip changes how many times a file has one required column. Six leave it two good names.
+type Position = Int where 0 <= it < 8
+type Slips = List<(Position, Few)> where it.size <= 6
+
+test "a bad header costs every line of its own file, and no other" (files: List<(SentFile, Slips)>)
+    with scenarios {
+  with_tool(() => {
+    var input = input_header + mild_line, rows = output_header + mild_row, rejections = ""
+    for (file, slips) in files {
+      var copies: [Few; 8] = [1; 8]
+      for (position, count) in slips { copies[position] = count }
+      header_number = input.count("\n") + 1
+      input += file.text(copies)
+
+      bad = copies.find_where(count => count != 1) else {
+        rows += rows_alone(file)
+        continue
+      }
+
+      problem = if copies[bad] == 0 { "isn't in the header" } else { "is in the header twice" }
+      for offset, is_rejected in [true] + file.humidities.map(line => line is not none) {
+        if not is_rejected { continue }
+        number = header_number + offset
+        rejections += "psychro: rejected line {number}: \"{required_names[bad]}\" {problem}\n"
+      }
+    }
+
+    exit_code = if rejections.is_empty() { 0 } else { 1 }
+    expect run_command("-t sensors", input: input)
+      == CommandResult { exit_code, stdout: rows, stderr: rejections }
   })
 }
