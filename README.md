@@ -12,7 +12,7 @@ That prints these rows, and on standard error `psychro: rejected line 4: "humidi
     ridge,2027-01-06T12:00:00Z,-8.4,71,842.6,-12.25,1.08,-9.58,0.94,
     ridge,2027-01-06T13:00:00Z,-7.9,103,842.1,,,,,humidity_out_of_range
 
-With no file of readings, it reads standard input. It exits with 0 if every reading got a row, 1 if it rejected any, 2 if an option or a whole file can't be used, and 3 if rows couldn't be written. A closed pipe ends it with 141. If standard error can't be written, the rejections are lost, and the exit code is still 1.
+With no file of readings, it reads standard input. It exits with 0 if it rejected no line, 1 if it rejected any, 2 if an option or a whole file can't be used, and 3 if rows couldn't be written. A closed pipe ends it with 141. If standard error can't be written, the rejections are lost, and the exit code is still 1.
 
 ## The files
 Both are CSV with a header. Their columns may be in any order, and other columns are ignored, though they must be well-formed CSV too.
@@ -30,6 +30,24 @@ A row's flags are separated by spaces.
 | `unusual_pressure` | it's outside 300 to 1,100 hPa, so perhaps in another unit | nothing |
 | `dew_point_below_range`, `wet_bulb_below_range` | the value is below -100 °C, as the dew point is at 0 percent | that value |
 | `uncertainty_too_large` | an absurd tolerance, such as 1e308, overflows an uncertainty | that uncertainty |
+
+## Joined files
+To run several files of readings, join them. Each may have its own columns, in its own order.
+
+    cat examples/day.csv examples/mill.csv | tmp/main --tolerances examples/tolerances.csv
+
+The output has one header, and line numbers count through the whole input.
+
+A later line is a header if it's well-formed CSV, isn't a usable reading under the header in force, and has two or more different names of the eight required columns among its cells. A byte-order mark may come first. It replaces the header in force, up to the next one.
+
+- If it has each of the eight names exactly once, it gets no row and no rejection.
+- Otherwise it's rejected, and so is every line under it that isn't blank. Each rejection names the first required column, in the order above, that the header lacks or repeats, as in `psychro: rejected line 5: "temperature_c" isn't in the header`. The run goes on, and exits with 1.
+
+A bad first header stops the run with 2.
+
+## Limits
+- **Not every header is recognized.** One with fewer than two of the names isn't, and nor is one that isn't well-formed CSV. It's rejected as a bad reading, and the lines under it are read by the header before it, which can give wrong rows with no flag. A header whose other columns are named like a time, numbers and sensor models could even be a usable reading, and then it gets a row and no rejection.
+- **Each joined file must end with a line ending.** Otherwise its last line runs into the next file's header, and that reading and the next file's are lost. If the run-together line still has all eight names, it counts as a good header, so only the lines under it are rejected.
 
 ## The method
 Saturation pressure follows Sonntag (1990), over ice below 0 °C and over water from there up. So below freezing the dew point is the frost point, the bulb is an ice bulb, and **humidity is taken as relative to ice** (see NOTES.md). The wet bulb follows the WMO's equation for a ventilated psychrometer. Newton's method solves for both.

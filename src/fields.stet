@@ -87,6 +87,12 @@ fn split(line: Str, names: [Text]) -> List<Text> {
   reader.row.map(cell => copy cell.trim())
 }
 
+// How many of these names are among the line's cells. A line that isn't CSV has no cells.
+pub fn count_names(line: Str, names: [Str]) -> Int {
+  cells = split(line, []) catch _ { return 0 }
+  names.count(name => cells.any(cell => cell == name))
+}
+
 pub type Header { pub readonly names: List<Text> } where names.size > 0
 
 // The columns may be in any order, and there may be others.

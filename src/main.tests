@@ -233,6 +233,87 @@ test "a repeated header isn't rejected, even with no readings under it" with sce
   })
 }
 
+// What a run gives if it rejects these lines for one reason.
+fn rejecting(numbers: [Int], reason: Str, rows: [Str]) -> CommandResult {
+  CommandResult {
+    exit_code: 1,
+    stdout: "{output_header}{rows.join("")}",
+    stderr: numbers.map(number => "psychro: rejected line {number}: {reason}\n").join(""),
+  }
+}
+
+test "a later header may come from a spreadsheet, and line numbers count on" with scenarios {
+  weir_file = """
+    \u{feff}"note","pressure_sensor","humidity_sensor","temperature_sensor","pressure_hpa","humidity_pct","temperature_c","time","station"
+    "fog, then sun",BMP180,BME280,DHT22,990.4,88,6.3,{noon},weir
+
+    ,BMP180,BME280,DHT22,990.1,,7.0,2027-01-06T13:00:00Z,weir
+    """
+  weir_row = "weir,{noon},6.3,88,990.4,4.46,0.69,5.41,0.53,\n"
+  with_tool(() => {
+    expect run_joined([harbor_file, weir_file.replace("\n", "\r\n"), "\r\n"])
+      == rejecting([6], `"humidity_pct" is missing`, [harbor_row, weir_row])
+  })
+}
+
+test "a header that lacks a name is rejected, with every line under it" with scenarios {
+  header = each("station,time,rh,temp,pres,t_model,rh_model,p_model\n", ` time ,"station"` + "\n")
+  second = each(mill_lines[1], "\"not CSV\n")
+  with_tool(() => {
+    expect run_joined([harbor_file, header, mill_lines[0], second, ridge_file])
+      == rejecting([3, 4, 5], `"temperature_c" isn't in the header`, [harbor_row, ridge_row])
+  })
+}
+
+test "a header that repeats a name is rejected, with every line under it" with scenarios {
+  file = mill_header.replace("\n", ",time\n") + mill_lines[0].replace("\n", ",12:00\n")
+  with_tool(() => {
+    expect run_joined([harbor_file, file, mill_header, mill_lines[1]])
+      == rejecting([3, 4], `"time" is in the header twice`, [harbor_row, mill_rows[1]])
+  })
+}
+
+test "a header that's run into the line before it is a bad one" with scenarios {
+  unended = "harbor,2027-01-06T13:00:00Z,19.1,56,1012.8,DHT22,DHT22,BMP180"
+  with_tool(() => {
+    expect run_joined([harbor_file, unended, mill_header, mill_lines[0], ridge_file])
+      == rejecting([3, 4], `"station" isn't in the header`, [harbor_row, ridge_row])
+  })
+}
+
+test "a usable reading isn't a header, and nor is a bad one with one name" with scenarios {
+  lines = """
+    station,{noon},20.0,50,1013.2,DHT22,DHT22,BMP180,time
+    mill,{noon},20.0,,1013.2,DHT22,DHT22,BMP180,humidity_pct
+    ridge,{noon},-8.4,71,842.6,BME280,BME280,BME280,
+    """
+  rows: [Str] = [harbor_row.replace("harbor", "station"), ridge_row]
+  with_tool(() => {
+    expect run_joined([input_header.replace("\n", ",note\n"), lines, "\n"])
+      == rejecting([3], `"humidity_pct" is missing`, rows)
+  })
+}
+
+test "a line that isn't CSV, or lacks two different names, isn't a header" with scenarios {
+  line = each("time,time", "Station,TIME,temperature_c", `station,time,"note`)
+  with_tool(() => {
+    result = run_command("-t sensors", input: "{input_header}{line}\n{mild_line}")
+    expect result.exit_code == 1 and result.stdout == "{output_header}{mild_row}"
+    expect result.stderr.lines().size == 1
+      and result.stderr.starts_with("psychro: rejected line 2:")
+  })
+}
+
+test "a bad first header stops the run, and so does a second one in the tolerances" with scenarios {
+  with_tool(() => {
+    expect run_joined(["station,time\n", harbor_file])
+      == refusal(`readings: line 1: "temperature_c" isn't in the header`)
+    write_file("sensors", "{tolerance_file}\n{network_tolerances}")
+    expect run_command("-t sensors day")
+      == refusal(`tolerances: line 5: "quantity" isn't temperature, humidity or pressure: quantity`)
+  })
+}
+
 // In README.md's order.
 const required_names: [Str] = [
   "station", "time", "temperature_c", "humidity_pct", "pressure_hpa", "temperature_sensor",

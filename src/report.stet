@@ -1,11 +1,20 @@
-// Prints a row or a rejection for each line of the day's readings.
+// Prints a row or a rejection for each line of the day's readings. They may be several files that
+// were joined, so each line is read by the nearest header above it.
 import io
-import ./fields { BadLine, Fault, Header }
+import ./fields { BadLine, Fault, Header, count_names }
 import ./readings { Reading, first_bad_field }
 import ./rows { Row }
 import ./tolerances { Tolerances }
 
-type Outcome = blank | usable(Text) | rejected(Fault)
+// The header in force. Nothing can be read by a bad one, so it rejects every line with its fault.
+type InForce = good(Header) | bad(Fault)
+
+type Outcome = blank | usable(Text) | rejected(Fault) | header(InForce)
+
+// Why the line is rejected, if it is.
+fn Outcome.fault(self) -> Fault? {
+  if self is :rejected(fault) | :header(:bad(fault)) { fault } else { none }
+}
 
 fn reduce(line: Str, header: Header, tolerances: Tolerances) -> Outcome {
   claim (result is :blank) == line.is_blank()
@@ -37,6 +46,40 @@ fn reduce(line: Str, header: Header, tolerances: Tolerances) -> Outcome {
   :usable(Row.of(reading).line())
 }
 
+// The header that this line would be, or none if it has too few of the names to be one.
+fn as_header(line: Str) -> InForce? {
+  // `lines` drops a byte-order mark from the first header, so a later one loses it too.
+  unmarked = line.trim_prefix("\u{feff}")
+  if count_names(unmarked, readings.columns) < 2 { return none }
+  header = Header.parse(unmarked, readings.columns) catch fault { return :bad(fault) }
+  :good(header)
+}
+
+// A usable reading is never a header, whatever names are among its cells.
+fn classify(line: Str, in_force: InForce, tolerances: Tolerances) -> Outcome {
+  outcome: Outcome = match in_force {
+    :good(header) => reduce(line, header, tolerances)
+    :bad(fault) => if line.is_blank() { :blank } else { :rejected(fault) }
+  }
+
+  if outcome is :rejected(_) and as_header(line) is some(next) { :header(next) } else { outcome }
+}
+
+// The header that's in force after these lines, of which `first` is the first.
+spec fn in_force_after(lines: [Str], first: Header, tolerances: Tolerances) -> InForce {
+  if lines.size <= 1 { return :good(first) }
+  earlier = in_force_after(lines[..lines.size - 1], first, tolerances)
+  if classify(lines[lines.size - 1], earlier, tolerances) is :header(next) { next } else { earlier }
+}
+
+// What becomes of the line at this index.
+spec fn outcome_at(index: Int, lines: [Str], first: Header, tolerances: Tolerances) -> Outcome {
+  if not (1 <= index < lines.size) { return :header(:good(first)) }
+  classify(lines[index], in_force_after(lines[..index], first, tolerances), tolerances)
+}
+
+spec fn is_rejected(outcome: Outcome) -> Bool { outcome is :rejected(_) | :header(:bad(_)) }
+
 spec fn output_of(outcome: Outcome) -> [u8] {
   if outcome is :usable(row) { row.bytes + ['\n'] } else { [] }
 }
@@ -47,46 +90,46 @@ fn rejection(number: Int, fault: Fault) -> LogLine {
   "psychro: rejected {BadLine { number, fault }}"
 }
 
-// Takes all of the file's lines, and returns how many it rejected.
-pub fn print(lines: [Str], header: Header, tolerances: Tolerances) -> Int {
+// Takes all of the input's lines, with the header on the first, and returns how many it rejected.
+pub fn print(lines: [Str], first: Header, tolerances: Tolerances) -> Int {
   require lines.size > 0
+
+  spec outcomes = range_list(0, lines.size).map(i => outcome_at(i, lines, first, tolerances))
 
   // After the header comes one row for each usable line, in order, and nothing else.
   claim io.printed()
-    == rows.header.bytes
-      + ['\n']
-      + lines[1..].flat_map(line => output_of(reduce(line, header, tolerances)))
-  claim result == lines[1..].count(line => reduce(line, header, tolerances) is :rejected(_))
+    == rows.header.bytes + ['\n'] + outcomes[1..].flat_map(outcome => output_of(outcome))
+  claim result == outcomes[1..].count(outcome => is_rejected(outcome))
 
   // Each rejected line is reported once, in order, with its own number and fault.
   claim Log.line.calls.size == result
   claim before Log.line(message) {
     any index in 1..lines.size {
-      reduce(lines[index], header, tolerances) is :rejected(fault)
+      outcomes[index] is :rejected(fault) | :header(:bad(fault))
         and message == rejection(index + 1, fault)
-        and Log.line.calls.size
-          == lines[1..index].count(line => reduce(line, header, tolerances) is :rejected(_))
+        and Log.line.calls.size == outcomes[1..index].count(outcome => is_rejected(outcome))
     }
   }
 
   Console.print(rows.header)
-  var rejected = 0
+  var in_force = InForce.good(first), rejected = 0
   for index in 1..lines.size {
-    invariant rejected
-      == lines[1..index].count(line => reduce(line, header, tolerances) is :rejected(_))
+    invariant in_force == in_force_after(lines[..index], first, tolerances)
+    invariant rejected == outcomes[1..index].count(outcome => is_rejected(outcome))
     invariant Log.line.calls.size == rejected
     invariant io.printed()
-      == rows.header.bytes
-        + ['\n']
-        + lines[1..index].flat_map(line => output_of(reduce(line, header, tolerances)))
+      == rows.header.bytes + ['\n'] + outcomes[1..index].flat_map(outcome => output_of(outcome))
 
-    match reduce(lines[index], header, tolerances) {
-      :blank => {}
+    outcome = classify(lines[index], in_force, tolerances)
+    if outcome.fault() is some(fault) {
+      Log.line(rejection(index + 1, fault))
+      rejected += 1
+    }
+
+    match outcome {
       :usable(row) => Console.print(row)
-      :rejected(fault) => {
-        Log.line(rejection(index + 1, fault))
-        rejected += 1
-      }
+      :header(next) => in_force = next
+      :blank | :rejected(_) => {}
     }
   }
 
