@@ -57,8 +57,10 @@ An uncertainty is the root sum of squares of each sensor's tolerance times the v
 ## What's proved
 **Lines**
 - After its header, the output is one row for each accepted line, in the input's order, and nothing else.
-- A line that isn't blank is accepted exactly when it's well-formed CSV, has a cell for each column, and has no bad field.
-- Every other line that isn't blank gets one rejection, which starts with its number in the file. A bad field is named, and so is the first missing column of a line that's cut short.
+- A line that isn't blank is accepted exactly when the nearest header above it is good, and the line is well-formed CSV, has a cell for each of that header's columns, and has no bad field.
+- Any other line that isn't blank is a header exactly when it's well-formed CSV with two or more of the names. It's a good one exactly when it has each of the eight once.
+- The lines under a good header get just what they'd get if the input began there, apart from their numbers.
+- Every line that isn't blank, accepted or a good header gets one rejection, which starts with its number in the input. For a bad header and the lines under it, that names the first column that it lacks or repeats. Otherwise a bad field is named, and so is the first missing column of a line that's cut short.
 - If a run gets as far as printing its header, the exit code is 3 if standard output couldn't be written, or else 1 if a line was rejected, or else 0.
 
 **Readings**
@@ -84,6 +86,7 @@ An uncertainty is the root sum of squares of each sensor's tolerance times the v
 - That air from -70 °C and 1 percent up has enough vapor for both values, and that a value which is left out really is below -100 °C.
 - That a value is rounded to the nearest hundredth where it can be.
 - Which column is named for broken CSV or extra cells, and the reason that a rejection gives.
+- That the bytes of joined files split into the same lines as they do apart, with any line endings and byte-order marks. Drawn files are run joined and one at a time.
 - That good files are accepted, and that a bad line in the tolerances stops the run.
 
 ## What's checked as it runs

@@ -74,6 +74,24 @@ pub spec fn are_cells_of(cells: [Text], line: Str) -> Bool {
     and every i in 0..cells.size { cells[i] == cells_in(line)[i].trim() }
 }
 
+// How many of the line's cells are this name.
+pub spec fn times_in(line: Str, name: Str) -> Int {
+  cells_in(line).count(cell => cell.trim() == name)
+}
+
+// True if the fault is about the first required column that this header lacks or repeats.
+pub spec fn is_first_fault(fault: Fault, line: Str, required: [Str]) -> Bool {
+  any i in 0..required.size {
+    fault.field == required[i]
+      and (every earlier in 0..i { times_in(line, required[earlier]) == 1 })
+      and match fault.problem {
+        :not_in_header => times_in(line, required[i]) == 0
+        :twice_in_header => times_in(line, required[i]) > 1
+        else => false
+      }
+  }
+}
+
 fn split(line: Str, names: [Text]) -> List<Text> {
   claim succeeds == is_csv(line)
   claim if succeeds { are_cells_of(result, line) }
@@ -89,6 +107,8 @@ fn split(line: Str, names: [Text]) -> List<Text> {
 
 // How many of these names are among the line's cells. A line that isn't CSV has no cells.
 pub fn count_names(line: Str, names: [Str]) -> Int {
+  claim result == if is_csv(line) { names.count(name => times_in(line, name) > 0) } else { 0 }
+
   cells = split(line, []) catch _ { return 0 }
   names.count(name => cells.any(cell => cell == name))
 }
@@ -99,10 +119,9 @@ pub type Header { pub readonly names: List<Text> } where names.size > 0
 pub fn Header.parse(line: Str, required: [Str]) -> Header {
   require required.size > 0
 
-  claim succeeds
-    == (is_csv(line)
-      and every field in required { cells_in(line).count(cell => cell.trim() == field) == 1 })
+  claim succeeds == (is_csv(line) and every field in required { times_in(line, field) == 1 })
   claim if succeeds { are_cells_of(result.names, line) }
+  claim if is_csv(line) and fails Fault(fault) { is_first_fault(fault, line, required) }
 
   names = split(line, [])
   for field in required {

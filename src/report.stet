@@ -1,7 +1,9 @@
 // Prints a row or a rejection for each line of the day's readings. They may be several files that
 // were joined, so each line is read by the nearest header above it.
 import io
-import ./fields { BadLine, Fault, Header, count_names }
+import ./fields {
+  BadLine, Fault, Header, are_cells_of, count_names, is_csv, is_first_fault, times_in,
+}
 import ./readings { Reading, first_bad_field }
 import ./rows { Row }
 import ./tolerances { Tolerances }
@@ -48,6 +50,14 @@ fn reduce(line: Str, header: Header, tolerances: Tolerances) -> Outcome {
 
 // The header that this line would be, or none if it has too few of the names to be one.
 fn as_header(line: Str) -> InForce? {
+  spec text = line.trim_prefix("\u{feff}")
+  claim (result is not none)
+    == (is_csv(text) and readings.columns.count(name => times_in(text, name) > 0) >= 2)
+  claim (result is some(:good(_)))
+    == (is_csv(text) and every name in readings.columns { times_in(text, name) == 1 })
+  claim if result is some(:good(header)) { are_cells_of(header.names, text) }
+  claim if result is some(:bad(fault)) { is_first_fault(fault, text, readings.columns) }
+
   // `lines` drops a byte-order mark from the first header, so a later one loses it too.
   unmarked = line.trim_prefix("\u{feff}")
   if count_names(unmarked, readings.columns) < 2 { return none }
@@ -57,6 +67,23 @@ fn as_header(line: Str) -> InForce? {
 
 // A usable reading is never a header, whatever names are among its cells.
 fn classify(line: Str, in_force: InForce, tolerances: Tolerances) -> Outcome {
+  // Only a blank line or a header goes without a row or a rejection.
+  claim (result is :blank) == line.is_blank()
+  claim if result is :header(next) { as_header(line) == some(next) }
+
+  spec is_usable = in_force is :good(header) and reduce(line, header, tolerances) is :usable(_)
+  claim (result is :usable(_)) == is_usable
+  claim (result is :header(_))
+    == (not line.is_blank() and not is_usable and as_header(line) is not none)
+
+  // Any other line is read by the header in force, or else rejected with that header's fault.
+  claim if result is :usable(_) | :rejected(_) {
+    match in_force {
+      :good(header) => result == reduce(line, header, tolerances)
+      :bad(fault) => result == :rejected(fault)
+    }
+  }
+
   outcome: Outcome = match in_force {
     :good(header) => reduce(line, header, tolerances)
     :bad(fault) => if line.is_blank() { :blank } else { :rejected(fault) }
@@ -76,6 +103,29 @@ spec fn in_force_after(lines: [Str], first: Header, tolerances: Tolerances) -> I
 spec fn outcome_at(index: Int, lines: [Str], first: Header, tolerances: Tolerances) -> Outcome {
   if not (1 <= index < lines.size) { return :header(:good(first)) }
   classify(lines[index], in_force_after(lines[..index], first, tolerances), tolerances)
+}
+
+// Nothing above a good header has any say in the lines under it. Each gets what it would get if
+// the input began at that header, so joining files changes none of their rows.
+pub proof fn earlier_files_are_ignored(
+  lines: [Str],
+  first: Header,
+  tolerances: Tolerances,
+  start: Int,
+  later: Header,
+  index: Int,
+) {
+  require 0 < start < index < lines.size
+  require outcome_at(start, lines, first, tolerances) == :header(:good(later))
+
+  claim in_force_after(lines[..index], first, tolerances)
+    == in_force_after(lines[start..index], later, tolerances)
+  claim outcome_at(index, lines, first, tolerances)
+    == outcome_at(index - start, lines[start..], later, tolerances)
+
+  if index > start + 1 {
+    earlier_files_are_ignored(lines, first, tolerances, start, later, index - 1)
+  }
 }
 
 spec fn is_rejected(outcome: Outcome) -> Bool { outcome is :rejected(_) | :header(:bad(_)) }
