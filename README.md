@@ -47,7 +47,7 @@ A bad first header stops the run with 2.
 
 ## Limits
 - **Not every header is recognized.** One with fewer than two of the names isn't, and nor is one that isn't well-formed CSV. It's rejected as a bad reading, and the lines under it are read by the header before it, which can give wrong rows with no flag. A header whose other columns are named like a time, numbers and sensor models could even be a usable reading, and then it gets a row and no rejection.
-- **Each joined file must end with a line ending.** Otherwise its last line runs into the next file's header, and that reading and the next file's are lost. If the run-together line still has all eight names, it counts as a good header, so only the lines under it are rejected.
+- **Each joined file must end with a line ending.** Otherwise its last line runs into the next file's header, and that reading is lost. The line usually becomes a bad header, so the next file is rejected too. If it still has all eight names, it gets no rejection itself, though the lines under it have too few cells. If the header began with a quote, the line may not be well-formed CSV, and then it isn't recognized.
 
 ## The method
 Saturation pressure follows Sonntag (1990), over ice below 0 °C and over water from there up. So below freezing the dew point is the frost point, the bulb is an ice bulb, and **humidity is taken as relative to ice** (see NOTES.md). The wet bulb follows the WMO's equation for a ventilated psychrometer. Newton's method solves for both.

@@ -281,6 +281,25 @@ test "a header that's run into the line before it is a bad one" with scenarios {
   })
 }
 
+test "a run-in header that keeps all eight names is good, but no reading fits it" with scenarios {
+  unended =
+    "{input_header.replace("\n", ",note\n")}harbor,{noon},20.0,50,1013.2,DHT22,DHT22,BMP180,"
+  reason = `"station" is missing, as the line has fewer cells than the header`
+  with_tool(() => {
+    expect run_joined([unended, mill_header, mill_lines[0], ridge_file])
+      == rejecting([3], reason, [ridge_row])
+  })
+}
+
+test "a usable reading isn't a header, even with all eight names" with scenarios {
+  names = ",{input_header}"
+  with_tool(() => {
+    header = input_header.replace("\n", ",a,b,c,d,e,f,g,h\n")
+    expect run_command("-t sensors", input: header + mild_line.replace("\n", names).repeat(2))
+      == CommandResult { stdout: "{output_header}{mild_row}{mild_row}" }
+  })
+}
+
 test "a usable reading isn't a header, and nor is a bad one with one name" with scenarios {
   lines = """
     station,{noon},20.0,50,1013.2,DHT22,DHT22,BMP180,time
