@@ -48,9 +48,12 @@ A bad first header stops the run with 2.
 ## Limits
 - **Not every header is recognized.** One with fewer than two of the names isn't, and nor is one that isn't well-formed CSV. It's rejected as a bad reading, and the lines under it are read by the header before it, which can give wrong rows with no flag. A header whose other columns are named like a time, numbers and sensor models could even be a usable reading, and then it gets a row and no rejection.
 - **Each joined file must end with a line ending.** Otherwise its last line runs into the next file's header, and that reading is lost. The line usually becomes a bad header, so the next file is rejected too. If it still has all eight names, it gets no rejection itself, though the lines under it have too few cells. If the header began with a quote, the line may not be well-formed CSV, and then it isn't recognized.
+- **A last line with no line ending is trusted,** so a file that was cut short can go unnoticed. If its last column is a number, a humidity of 85 can be read as 8, with exit code 0.
+- **Humidity below freezing is taken against ice.** For a sensor that reports it against water, the dew point comes out too low, by about 1.1 °C when the air is at -10 °C.
+- **An uncertainty uses the slopes at the reading.** It leaves out the wet bulb's jump at freezing, and it's rough in very dry air.
 
 ## The method
-Saturation pressure follows Sonntag (1990), over ice below 0 °C and over water from there up. So below freezing the dew point is the frost point, the bulb is an ice bulb, and **humidity is taken as relative to ice** (see NOTES.md). The wet bulb follows the WMO's equation for a ventilated psychrometer. Newton's method solves for both.
+Saturation pressure follows Sonntag (1990), over ice below 0 °C and over water from there up. So below freezing the dew point is the frost point, the bulb is an ice bulb, and humidity is taken as relative to ice. The wet bulb follows the WMO's equation for a ventilated psychrometer. Newton's method solves for both.
 
 An uncertainty is the root sum of squares of each sensor's tolerance times the value's slope with respect to that sensor.
 
@@ -86,7 +89,7 @@ An uncertainty is the root sum of squares of each sensor's tolerance times the v
 - That air from -70 °C and 1 percent up has enough vapor for both values, and that a value which is left out really is below -100 °C.
 - That a value is rounded to the nearest hundredth where it can be.
 - Which column is named for broken CSV or extra cells, and the reason that a rejection gives.
-- That the bytes of joined files split into the same lines as they do apart, with any line endings and byte-order marks. Drawn files are run joined and one at a time.
+- That a file's text gives the same lines and header when it's joined as when it's alone, whatever its line endings and byte-order marks. Drawn files are run both ways.
 - That good files are accepted, and that a bad line in the tolerances stops the run.
 
 ## What's checked as it runs
