@@ -13,14 +13,17 @@ None.
 7. A reading is read by the nearest header above it, never by an earlier one.
 8. Joining good files, each with its line ending, gives just the rows that they give one at a time, in order, with no rejection. README.md's limits give the one header that can't be told from a reading.
 9. No line is dropped silently: each one is blank, is a good header, gets one row, or gets one rejection with its number.
+10. With the stations, a reading only ever takes its own station's latest setup that isn't after its time, however the stations' lines are ordered.
+11. Its values and uncertainties are just those that it would get without the stations, had its line named those sensors and given its station pressure.
+12. Without `--stations`, nothing about setups applies: a line names all three sensors, its pressure is the station's, and a row has no `station_pressure_hpa` or `unusual_for_height`.
 
 ## Other rules
-- Both files are CSV with a header, and each reading names the model of each of its three sensors.
+- All the files are CSV with a header. Without the stations, each reading names the model of each of its three sensors.
 - Ignored columns must be well-formed CSV too, so a note of `5" of snow` rejects its line.
 - A record is one line, so a quoted cell can't hold a line break. A note of several lines is rejected, but a line inside it that looks like a reading or a header is taken for one.
 - A last line with no line ending is trusted, so a file that was cut short can go unnoticed.
 - Blank lines are skipped, but they count in line numbers, and the first header is line 1.
-- Plain spaces around a cell are dropped, but one outside a cell's quotes rejects the line. Column names, models and quantities must match exactly, including their case.
+- Plain spaces around a cell are dropped, but one outside a cell's quotes rejects the line. Column names, models, quantities, stations and kinds of pressure must match exactly, including their case.
 - A later header is read just as a first one is, so it may start with one byte-order mark or two.
 - Under a bad header, a line's rejection gives the header's fault, even if the line has one of its own.
 - A cell is missing if it has nothing but spaces of any kind, such as no-break or zero-width ones.
@@ -30,6 +33,11 @@ None.
 - A station is printed as it was written, even if a spreadsheet would take it for a formula.
 - Repeated readings aren't merged. Each gets its own row.
 - A bad line in the tolerances stops the run before any output. A negative tolerance is bad, and so is a second one for the same model and quantity, and a second header.
+- The stations are checked after the tolerances and before the readings. Their first bad line stops the run, even if no reading would use it, and so does a second header. Of two setups for one station and instant, the later line is the bad one, even if they agree.
+- A list of stations with only a header is good, and then every reading is rejected.
+- Times are compared to the nanosecond, so digits after a fraction's ninth don't count. A leap second counts as the second after it.
+- With the stations, a sensor's cell that has only spaces of any kind leaves the setup's model in force, but a garbled one rejects the line. A misspelled sensor column is ignored like any other, so the setup's model is used.
+- A pressure at sea level that's so large or small that its station pressure overflows, or becomes 0, gets `pressure_out_of_range`.
 - Humidity below freezing is taken against ice.
 - A humidity outside 0 to 100 percent gets a flagged row, with its numbers as they were written and no derived values.
 - A flag doesn't change the exit code. A row with an `_out_of_range` flag gets no other kind.
