@@ -2,6 +2,7 @@
 // can't swallow the lines after it.
 import csv
 import system { no_limit }
+import time { Timestamp }
 
 pub type Problem =
   | missing
@@ -208,4 +209,21 @@ pub fn Record.number(self, field: Str) -> F64 {
   cell = @cell(field)
   cell.to_float()
     else fail Fault { field, problem: if cell.is_blank() { :missing } else { :not_a_number(cell) } }
+}
+
+// Seconds since 1970, and then nanoseconds. These sort in time order, whatever offset was written.
+pub type Instant = (Int, Int)
+
+pub spec fn instant_in(cell: Str) -> Instant? {
+  if is_text(cell) and Timestamp.parse(cell) returns written { written.to_parts() } else { none }
+}
+
+pub fn Record.instant(self, field: Str) -> Instant {
+  claim succeeds == (instant_in(@cell(field)) is not none)
+  claim if succeeds { instant_in(@cell(field)) == some(result) }
+  claim if fails Fault(fault) { fault.field == field }
+
+  cell = @text(field)
+  written = Timestamp.parse(cell) catch _ { fail Fault { field, problem: :not_a_time(cell) } }
+  written.to_parts()
 }

@@ -1,8 +1,7 @@
 // One line of the day's readings.
-import time
-import ./fields { Fault, Record, is_text }
+import ./fields { Fault, Record, instant_in, is_text }
 import ./psychrometry { Air }
-import ./tolerances { Quantity, Tolerances }
+import ./tolerances { Tolerances, is_listed }
 
 // What a station reported. Its row repeats these as they were written.
 pub const observed_columns: [Str] = [
@@ -14,28 +13,14 @@ pub const columns: List<Str> =
 
 pub data Reading { observed: List<Text>, air: Air<F64>, tolerance: Air<F64> }
 
-fn check_time(record: Record) {
-  cell = record.text("time")
-  if time.parse(cell) is none { fail Fault { field: "time", problem: :not_a_time(cell) } }
-}
-
-fn tolerance_of(record: Record, field: Str, quantity: Quantity, tolerances: Tolerances) -> F64 {
-  model = record.text(field)
-  tolerances.get(model, quantity) else fail Fault { field, problem: :unknown_model(model) }
-}
-
 spec fn is_written(record: Record, field: Str, number: F64) -> Bool {
   identical(record.cell(field).to_float(), some(number))
-}
-
-spec fn is_listed(model: Str, quantity: Quantity, tolerances: Tolerances) -> Bool {
-  is_text(model) and tolerances.get(model, quantity) is not none
 }
 
 // The field to blame, or none if they're all good.
 pub spec fn first_bad_field(record: Record, tolerances: Tolerances) -> Str? {
   if not is_text(record.cell("station")) { return "station" }
-  if not is_text(record.cell("time")) or time.parse(record.cell("time")) is none { return "time" }
+  if instant_in(record.cell("time")) is none { return "time" }
   if record.cell("temperature_c").to_float() is none { return "temperature_c" }
   if record.cell("humidity_pct").to_float() is none { return "humidity_pct" }
   if record.cell("pressure_hpa").to_float() is none { return "pressure_hpa" }
@@ -94,7 +79,7 @@ pub fn Reading.parse(record: Record, tolerances: Tolerances) -> Reading {
   }
 
   _ = record.text("station")
-  check_time(record)
+  _ = record.instant("time")
   air = Air {
     temperature: record.number("temperature_c"),
     humidity: record.number("humidity_pct"),
@@ -102,9 +87,9 @@ pub fn Reading.parse(record: Record, tolerances: Tolerances) -> Reading {
   }
 
   tolerance = Air {
-    temperature: tolerance_of(record, "temperature_sensor", :temperature, tolerances),
-    humidity: tolerance_of(record, "humidity_sensor", :humidity, tolerances),
-    pressure: tolerance_of(record, "pressure_sensor", :pressure, tolerances),
+    temperature: tolerances.of_sensor(record, "temperature_sensor", :temperature),
+    humidity: tolerances.of_sensor(record, "humidity_sensor", :humidity),
+    pressure: tolerances.of_sensor(record, "pressure_sensor", :pressure),
   }
 
   Reading { observed: observed_columns.map(field => copy record.cell(field)), air, tolerance }

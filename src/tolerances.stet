@@ -1,5 +1,5 @@
 // The stated tolerance of each sensor model. One model may measure several quantities.
-import ./fields { BadLine, Fault, Header, Record }
+import ./fields { BadLine, Fault, Header, Record, is_text }
 
 pub type Quantity = temperature | humidity | pressure
 
@@ -17,6 +17,16 @@ pub fn Tolerances.get(self, model: Str, quantity: Quantity) -> F64? {
   }
 
   @by_sensor.get((copy model, quantity))
+}
+
+pub spec fn is_listed(model: Str, quantity: Quantity, tolerances: Tolerances) -> Bool {
+  is_text(model) and tolerances.get(model, quantity) is not none
+}
+
+// The tolerance of the model that a line names in this field.
+pub fn Tolerances.of_sensor(self, record: Record, field: Str, quantity: Quantity) -> F64 {
+  model = record.text(field)
+  @get(model, quantity) else fail Fault { field, problem: :unknown_model(model) }
 }
 
 spec fn is_about(record: Record, sensor: Sensor) -> Bool {
