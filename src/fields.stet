@@ -14,8 +14,11 @@ pub type Problem =
   | not_a_time(Text)
   | unknown_model(Text)
   | not_a_quantity(Text)
+  | not_a_height
+  | not_a_pressure_kind(Text)
   | negative
   | repeated
+  | repeated_setup
   | not_in_header
   | twice_in_header
 
@@ -36,8 +39,11 @@ pub Fault is Shown {
       :not_a_time(cell) => "{@field} isn't written like 2027-01-06T14:00:00Z: {cell}"
       :unknown_model(cell) => "{@field} has no tolerance listed for its quantity: {cell}"
       :not_a_quantity(cell) => "{@field} isn't temperature, humidity or pressure: {cell}"
+      :not_a_height => "{@field} is outside -500 to 9,000"
+      :not_a_pressure_kind(cell) => "{@field} isn't station or sea_level: {cell}"
       :negative => "{@field} is negative"
       :repeated => "{@field} already has a tolerance for this quantity"
+      :repeated_setup => "{@field} is the time of another setup for this station"
       :not_in_header => "{@field} isn't in the header"
       :twice_in_header => "{@field} is in the header twice"
     }
