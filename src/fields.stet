@@ -86,9 +86,16 @@ pub spec fn times_in(line: Str, name: Str) -> Int {
   cells_in(line).count(cell => cell.trim() == name)
 }
 
-// True if the fault is about the first required column that this header lacks or repeats.
-pub spec fn is_first_fault(fault: Fault, line: Str, required: [Str]) -> Bool {
-  any i in 0..required.size {
+// True if the header has each required column once, and repeats no optional one.
+pub spec fn has_columns(line: Str, required: [Str], optional: [Str]) -> Bool {
+  (every field in required { times_in(line, field) == 1 })
+    and every field in optional { times_in(line, field) <= 1 }
+}
+
+// True if the fault is about the first required column that this header lacks or repeats, or else
+// the first optional one that it repeats.
+pub spec fn is_first_fault(fault: Fault, line: Str, required: [Str], optional: [Str]) -> Bool {
+  (any i in 0..required.size {
     fault.field == required[i]
       and (every earlier in 0..i { times_in(line, required[earlier]) == 1 })
       and match fault.problem {
@@ -96,7 +103,13 @@ pub spec fn is_first_fault(fault: Fault, line: Str, required: [Str]) -> Bool {
         :twice_in_header => times_in(line, required[i]) > 1
         else => false
       }
-  }
+  })
+    or any i in 0..optional.size {
+      fault.field == optional[i]
+        and has_columns(line, required, optional[..i])
+        and fault.problem is :twice_in_header
+        and times_in(line, optional[i]) > 1
+    }
 }
 
 fn split(line: Str, names: [Text]) -> List<Text> {
@@ -123,12 +136,12 @@ pub fn count_names(line: Str, names: [Str]) -> Int {
 pub type Header { pub readonly names: List<Text> } where names.size > 0
 
 // The columns may be in any order, and there may be others.
-pub fn Header.parse(line: Str, required: [Str]) -> Header {
+pub fn Header.parse(line: Str, required: [Str], optional: [Str] = []) -> Header {
   require required.size > 0
 
-  claim succeeds == (is_csv(line) and every field in required { times_in(line, field) == 1 })
+  claim succeeds == (is_csv(line) and has_columns(line, required, optional))
   claim if succeeds { are_cells_of(result.names, line) }
-  claim if is_csv(line) and fails Fault(fault) { is_first_fault(fault, line, required) }
+  claim if is_csv(line) and fails Fault(fault) { is_first_fault(fault, line, required, optional) }
 
   names = split(line, [])
   for field in required {
@@ -139,16 +152,22 @@ pub fn Header.parse(line: Str, required: [Str]) -> Header {
     }
   }
 
+  for field in optional {
+    if names.count(name => name == field) > 1 { fail Fault { field, problem: :twice_in_header } }
+  }
+
   Header { names }
 }
 
 // The header of a whole file. An empty file has none of the required columns.
-pub fn Header.of_file(lines: [Str], required: [Str]) -> Header {
+pub fn Header.of_file(lines: [Str], required: [Str], optional: [Str] = []) -> Header {
   require required.size > 0
 
   claim if succeeds { lines.size > 0 and are_cells_of(result.names, lines[0]) }
 
-  Header.parse(lines.first() else "", required) catch fault { fail BadLine { number: 1, fault } }
+  Header.parse(lines.first() else "", required, optional) catch fault {
+    fail BadLine { number: 1, fault }
+  }
 }
 
 pub type Record { pub readonly names: [Text], pub readonly cells: List<Text> }
@@ -175,12 +194,19 @@ pub fn Header.record(self, line: Str) -> Record {
   Record { names: @names, cells }
 }
 
-// What's written in a required column.
+// What's written in a column that the header has.
 pub fn Record.cell(self, field: Str) -> Str {
   claim any i in 0..@names.size { @names[i] == field and result == @cells[i] }
 
   position = @names.find_where(name => name == field) else panic("the header has this column")
   @cells[position]
+}
+
+// Whether the line has anything but spaces in an optional column.
+pub fn Record.gives(self, field: Str) -> Bool {
+  claim result == ((any name in @names { name == field }) and not @cell(field).is_blank())
+
+  @names.any(name => name == field) and not @cell(field).is_blank()
 }
 
 // Bytes that weren't UTF-8 became U+FFFD when the file was read.

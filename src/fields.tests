@@ -39,6 +39,19 @@ test "a header must have each required column once" {
   expect fault_in("", header: "b,a,b") == `"b" is in the header twice`
 }
 
+test "an optional column may be left out or blank, but not repeated" {
+  expect not Header.parse("a", ["a"], ["b"]).record("1").gives("b")
+  header = Header.parse("b,a", ["a"], ["b"])
+  expect header.record("x,1").gives("b")
+  expect not header.record(each(",1", " ,1", "\u{a0},1")).gives("b")
+  expect Header.parse("c,c,b,b,a", ["a"], ["b", "c"]) fails Fault {
+    field: "b",
+    problem: :twice_in_header,
+  }
+
+  expect Header.parse("b,b", ["a"], ["b"]) fails Fault { field: "a", problem: :not_in_header }
+}
+
 test "text can't be empty or garbled" {
   header = Header.parse("a,b", ["a"])
   expect header.record("Århus,").text("a") == "Århus"

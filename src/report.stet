@@ -56,7 +56,7 @@ fn as_header(line: Str) -> InForce? {
   claim (result is some(:good(_)))
     == (is_csv(text) and every name in readings.columns { times_in(text, name) == 1 })
   claim if result is some(:good(header)) { are_cells_of(header.names, text) }
-  claim if result is some(:bad(fault)) { is_first_fault(fault, text, readings.columns) }
+  claim if result is some(:bad(fault)) { is_first_fault(fault, text, readings.columns, []) }
 
   // `lines` drops a byte-order mark from the first header, so a later one loses it too.
   unmarked = line.trim_prefix("\u{feff}")
