@@ -1,6 +1,7 @@
 // One line of the day's readings.
 import ./fields { Fault, Record, instant_in, is_text }
 import ./psychrometry { Air }
+import ./stations { Setup }
 import ./tolerances { Tolerances, is_listed }
 
 // What a station reported. Its row repeats these as they were written.
@@ -11,7 +12,18 @@ pub const observed_columns: [Str] = [
 pub const columns: List<Str> =
   observed_columns + ["temperature_sensor", "humidity_sensor", "pressure_sensor"]
 
-pub data Reading { observed: List<Text>, air: Air<F64>, tolerance: Air<F64> }
+pub data Reading {
+  observed: List<Text>,
+  air: Air<F64>,  // As it was written, so its pressure may be the one at sea level.
+  tolerance: Air<F64>,
+  setup: Setup? = none,  // It's none if the run has no stations.
+}
+
+// The air that the sensors were in.
+pub fn Reading.station_air(self) -> Air<F64> {
+  setup = @setup else return @air
+  Air { ..@air, pressure: setup.station_pressure(@air.pressure) }
+}
 
 spec fn is_written(record: Record, field: Str, number: F64) -> Bool {
   identical(record.cell(field).to_float(), some(number))

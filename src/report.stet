@@ -40,7 +40,7 @@ fn reduce(line: Str, header: Header, tolerances: Tolerances) -> Outcome {
   claim if result is :usable(text) {
     header.record(line) returns record
       and Reading.parse(record, tolerances) returns reading
-      and rows.shows(text, Row.of(reading))
+      and rows.shows(text, Row.of(reading), false)
   }
 
   if line.is_blank() { return :blank }
@@ -148,7 +148,7 @@ pub fn print(lines: [Str], first: Header, tolerances: Tolerances) -> Int {
 
   // After the header comes one row for each usable line, in order, and nothing else.
   claim io.printed()
-    == rows.header.bytes + ['\n'] + outcomes[1..].flat_map(outcome => output_of(outcome))
+    == rows.header(false).bytes + ['\n'] + outcomes[1..].flat_map(outcome => output_of(outcome))
   claim result == outcomes[1..].count(outcome => is_rejected(outcome))
 
   // Each rejected line is reported once, in order, with its own number and fault.
@@ -161,14 +161,16 @@ pub fn print(lines: [Str], first: Header, tolerances: Tolerances) -> Int {
     }
   }
 
-  Console.print(rows.header)
+  Console.print(rows.header(false))
   var in_force = InForce.good(first), rejected = 0
   for index in 1..lines.size {
     invariant in_force == in_force_after(lines[..index], first, tolerances)
     invariant rejected == outcomes[1..index].count(outcome => is_rejected(outcome))
     invariant Log.line.calls.size == rejected
     invariant io.printed()
-      == rows.header.bytes + ['\n'] + outcomes[1..index].flat_map(outcome => output_of(outcome))
+      == rows.header(false).bytes
+        + ['\n']
+        + outcomes[1..index].flat_map(outcome => output_of(outcome))
 
     outcome = classify(lines[index], in_force, tolerances)
     if outcome.fault() is some(fault) {

@@ -10,6 +10,7 @@ pub type Flag =
   | humidity_out_of_range
   | pressure_out_of_range
   | unusual_pressure
+  | unusual_for_height
   | dew_point_below_range
   | wet_bulb_below_range
   | uncertainty_too_large
@@ -20,6 +21,7 @@ type Derived { value: Celsius, uncertainty: F64? }
 
 pub data Row {
   observed: List<Text>,
+  station_pressure: Text?,  // It's none if the run has no stations, and so no such column.
   dew_point: Derived? = none,
   wet_bulb: Derived? = none,
   flags: List<Flag>,
@@ -37,6 +39,21 @@ fn range_flags(air: Air<F64>) -> List<Flag> {
 // Everest's summit and the Dead Sea's shore are both inside this. A pressure outside it is likely
 // to be in the wrong unit, which would spoil the wet bulb with no other sign.
 fn is_usual_pressure(pressure: F64) -> Bool { 300.0 <= pressure <= 1100.0 }
+
+// A pressure that would be a record at sea level suggests a wrong height or kind of pressure.
+fn is_usual_for_height(reading: Reading) -> Bool {
+  setup = reading.setup else return true
+  870.0 <= setup.sea_level_pressure(reading.air.pressure) <= 1090.0
+}
+
+// `observed` ends with the pressure as it was written.
+fn station_pressure_cell(reading: Reading) -> Text? {
+  setup = try reading.setup
+  match setup.pressure_kind {
+    :station => copy reading.observed[reading.observed.size - 1]
+    :sea_level => reading.station_air().pressure.to_fixed(2)
+  }
+}
 
 fn rounded(estimate: Estimate?, air: Air<F64>) -> Derived? {
   Estimate { value, uncertainty } = try estimate
@@ -64,7 +81,7 @@ spec fn stands_for(derived: Derived?, estimate: Estimate?) -> Bool {
 }
 
 pub fn Row.of(reading: Reading) -> Row {
-  spec air = reading.air
+  spec air = reading.station_air()
   claim result.observed == reading.observed
 
   // Humidity is flagged exactly when it's out of range, and then nothing is derived from it.
@@ -112,42 +129,56 @@ pub fn Row.of(reading: Reading) -> Row {
     result.dew_point is none and result.wet_bulb is none
   }
 
-  var flags = range_flags(reading.air)
-  if not flags.is_empty() { return Row { observed: reading.observed, flags } }
+  station_air = reading.station_air()
+  var flags = range_flags(station_air)
+  if not flags.is_empty() {
+    return Row { observed: reading.observed, station_pressure: reading.setup.map(_ => ""), flags }
+  }
 
-  solution = psychrometry.derive(reading.air, reading.tolerance)
-  if not is_usual_pressure(reading.air.pressure) { flags.push(:unusual_pressure) }
+  solution = psychrometry.derive(station_air, reading.tolerance)
+  if not is_usual_pressure(station_air.pressure) { flags.push(:unusual_pressure) }
+  if not is_usual_for_height(reading) { flags.push(:unusual_for_height) }
   if solution.dew_point is none { flags.push(:dew_point_below_range) }
   if solution.wet_bulb is none { flags.push(:wet_bulb_below_range) }
   if (solution.dew_point, solution.wet_bulb) is (some(dew_point), some(wet_bulb)) {
     proof rounding.rounding_keeps_order(dew_point.value, wet_bulb.value, air.temperature)
   }
 
-  dew_point = rounded(solution.dew_point, reading.air)
-  wet_bulb = rounded(solution.wet_bulb, reading.air)
+  dew_point = rounded(solution.dew_point, station_air)
+  wet_bulb = rounded(solution.wet_bulb, station_air)
   if lacks_uncertainty(dew_point) or lacks_uncertainty(wet_bulb) {
     flags.push(:uncertainty_too_large)
   }
 
-  Row { observed: reading.observed, dew_point, wet_bulb, flags }
+  station_pressure = station_pressure_cell(reading)
+  Row { observed: reading.observed, station_pressure, dew_point, wet_bulb, flags }
 }
 
 const derived_columns: [Str] = [
   "dew_point_c", "dew_point_uncertainty_c", "wet_bulb_c", "wet_bulb_uncertainty_c", "flags",
 ]
 
-const columns: List<Str> = readings.observed_columns + derived_columns
+const plain_columns: List<Str> = readings.observed_columns + derived_columns
 
-pub const header: Text = columns.join(",")
+const station_columns: List<Str> =
+  readings.observed_columns + ["station_pressure_hpa"] + derived_columns
 
-// The printed header has the names that `shows` goes by, in the same order.
-claim header == columns.join(",")
+fn columns(has_stations: Bool) -> [Str] {
+  if has_stations { station_columns } else { plain_columns }
+}
+
+pub fn header(has_stations: Bool) -> Text {
+  // The printed header has the names that `shows` goes by, in the same order.
+  claim result == columns(has_stations).join(",")
+
+  columns(has_stations).join(",")
+}
 
 // What a CSV reader finds under this column's name. It's none unless the line is a single record
 // with a cell for each column.
-spec fn cell_under(column: Str, line: Str) -> List<u8>? {
+spec fn cell_under(column: Str, line: Str, names: [Str]) -> List<u8>? {
   [cells] = csv.table_of(line.bytes + ['\n'], ',') else return none
-  if cells.size == columns.size { cells.get(try columns.find(column)) } else { none }
+  if cells.size == names.size { cells.get(try names.find(column)) } else { none }
 }
 
 spec fn value_text(derived: Derived?) -> [u8] {
@@ -159,16 +190,21 @@ spec fn uncertainty_text(derived: Derived?) -> [u8] {
 }
 
 // True if the line has each part of the row under its own column.
-pub spec fn shows(line: Str, row: Row) -> Bool {
+pub spec fn shows(line: Str, row: Row, has_stations: Bool) -> Bool {
+  names = columns(has_stations)
   row.observed.size == readings.observed_columns.size
     and (every i, column in readings.observed_columns {
-      cell_under(column, line) == some(row.observed[i].bytes)
+      cell_under(column, line, names) == some(row.observed[i].bytes)
     })
-    and cell_under("dew_point_c", line) == some(value_text(row.dew_point))
-    and cell_under("dew_point_uncertainty_c", line) == some(uncertainty_text(row.dew_point))
-    and cell_under("wet_bulb_c", line) == some(value_text(row.wet_bulb))
-    and cell_under("wet_bulb_uncertainty_c", line) == some(uncertainty_text(row.wet_bulb))
-    and cell_under("flags", line) == some(row.flags.map(flag => flag.name.bytes).join(" "))
+    and match row.station_pressure {
+      some(cell) => cell_under("station_pressure_hpa", line, names) == some(cell.bytes)
+      none => not has_stations
+    }
+    and cell_under("dew_point_c", line, names) == some(value_text(row.dew_point))
+    and cell_under("dew_point_uncertainty_c", line, names) == some(uncertainty_text(row.dew_point))
+    and cell_under("wet_bulb_c", line, names) == some(value_text(row.wet_bulb))
+    and cell_under("wet_bulb_uncertainty_c", line, names) == some(uncertainty_text(row.wet_bulb))
+    and cell_under("flags", line, names) == some(row.flags.map(flag => flag.name.bytes).join(" "))
 }
 
 fn cells_of(derived: Derived?) -> List<Text> {
@@ -178,10 +214,14 @@ fn cells_of(derived: Derived?) -> List<Text> {
 
 // A line of CSV, without its line ending.
 pub fn Row.line(self) -> Text {
-  claim if @observed.size == readings.observed_columns.size { shows(result, self) }
+  claim if @observed.size == readings.observed_columns.size {
+    shows(result, self, @station_pressure is not none)
+  }
 
   flags = @flags.map(flag => flag.name).join(" ")
-  cells = @observed + cells_of(@dew_point) + cells_of(@wet_bulb) + [flags]
+  var leading = copy @observed
+  if @station_pressure is some(cell) { leading.push(cell) }
+  cells = leading + cells_of(@dew_point) + cells_of(@wet_bulb) + [flags]
   var line = ""
   csv.add_exact_row(edit line, cells, ',', line_ending: :lf)
   proof csv.row_round_trip(cells, ',', "\n", [], false)

@@ -1,3 +1,5 @@
+import ./stations { PressureKind, Setup }
+
 const typical = Air { temperature: 0.5, humidity: 3.0, pressure: 1.0 }
 
 fn row(
@@ -87,4 +89,52 @@ test "ordinary air gets both values, and no flag" (t: Hundredths, h: Permyriad, 
 
 test "so does the driest ordinary air, at every temperature" {
   for hundredths in -7000..=10_000 { expect is_complete(row(F64(hundredths) / 100.0, 1.0)) }
+}
+
+fn row_at(height: F64, pressure_kind: PressureKind, written: Str, humidity: F64 = 15.0) -> Row {
+  pressure = written.to_float() else panic("that's a number")
+  Row.of(Reading {
+    observed: [copy written],
+    air: Air { temperature: 30.0, humidity, pressure },
+    tolerance: typical,
+    setup: Setup { height, pressure_kind, tolerance: typical },
+  })
+}
+
+test "a pressure at sea level is brought to the station's height" {
+  high = row_at(1500.0, :sea_level, "1013.2")
+  expect high.line().starts_with("1013.2,845.54,0.57,")
+  expect high.wet_bulb?.value == 13.58 and row(30.0, 15.0, 1013.2).wet_bulb?.value == 14.64
+  expect row_at(0.0, :sea_level, "1013").station_pressure == "1013.00"
+  expect row_at(-500.0, :sea_level, "1013.25").station_pressure == "1074.77"
+}
+
+test "a pressure at the station is repeated as it was written" {
+  written = each("845.5449", "+845", "8.4e2")
+  expect row_at(1500.0, :station, written).line().starts_with("{written},{written},0.57,")
+}
+
+test "the pressure at sea level decides what's unusual for a height" {
+  height = each(-100.0, 0.0, 620.0, 1500.0, 8000.0)
+  expect row_at(height, :sea_level, each("870", "1080")).flags.is_empty()
+  expect not row_at(height, :sea_level, "1090").flags.has(:unusual_for_height)
+  expect row_at(height, :sea_level, each("869.999", "1090.001")).flags.has(:unusual_for_height)
+  expect row_at(1500.0, :station, each("726.1", "909.6")).flags.is_empty()
+  expect row_at(1500.0, :station, each("726.0", "909.7")).flags == [:unusual_for_height]
+}
+
+test "the other flags go by the unrounded station pressure" {
+  close = row_at(9000.0, :sea_level, "988.6")
+  expect close.station_pressure == "300.00" and close.flags == [:unusual_pressure]
+  expect row_at(-500.0, :sea_level, "1050").flags == [:unusual_pressure]
+  expect row_at(0.0, :station, "29.92", humidity: 0.0).flags
+    == [:unusual_pressure, :unusual_for_height, :dew_point_below_range]
+}
+
+test "a row that's out of range has no station pressure, and no other kind of flag" {
+  kind = each(PressureKind.all)
+  expect row_at(1500.0, kind, "29.92", humidity: 103.0).line() == "29.92,,,,,,humidity_out_of_range"
+  expect row_at(1500.0, kind, "0").line() == "0,,,,,,pressure_out_of_range"
+  expect row_at(-500.0, :sea_level, "1.7e308").line() == "1.7e308,,,,,,pressure_out_of_range"
+  expect row_at(9000.0, :sea_level, "5e-324").line() == "5e-324,,,,,,pressure_out_of_range"
 }

@@ -18,6 +18,23 @@ pub data Setup {
   tolerance: Air<F64>,
 }
 
+// The pressure at this height as a share of that at sea level, in a standard atmosphere.
+pub fn factor(height: F64) -> F64 { (1.0 - height / 44330.0).pow(5.255) }
+
+pub fn Setup.station_pressure(self, written: F64) -> F64 {
+  match @pressure_kind {
+    :station => written
+    :sea_level => written * factor(@height)
+  }
+}
+
+pub fn Setup.sea_level_pressure(self, written: F64) -> F64 {
+  match @pressure_kind {
+    :station => written / factor(@height)
+    :sea_level => written
+  }
+}
+
 fn Setup.parse(record: Record, tolerances: Tolerances) -> Setup {
   height = record.number("height_m")
   if not (-500.0 <= height <= 9000.0) { fail Fault { field: "height_m", problem: :not_a_height } }
