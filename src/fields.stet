@@ -19,6 +19,8 @@ pub type Problem =
   | negative
   | repeated
   | repeated_setup
+  | unknown_station
+  | before_first_setup
   | not_in_header
   | twice_in_header
 
@@ -44,6 +46,8 @@ pub Fault is Shown {
       :negative => "{@field} is negative"
       :repeated => "{@field} already has a tolerance for this quantity"
       :repeated_setup => "{@field} is the time of another setup for this station"
+      :unknown_station => "{@field} isn't in the stations"
+      :before_first_setup => "{@field} is before the station's first setup"
       :not_in_header => "{@field} isn't in the header"
       :twice_in_header => "{@field} is in the header twice"
     }

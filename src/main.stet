@@ -1,4 +1,4 @@
-// psychro --tolerances FILE [READINGS]
+// psychro --tolerances FILE [--stations FILE] [READINGS]
 //
 // Exits with 1 if it rejected any line, with 2 if a whole file can't be used, and with 3 if
 // output was lost.
@@ -6,29 +6,33 @@ import cli
 import io
 import system { Stdout }
 import ./fields { Header, are_cells_of }
-import ./readings
+import ./readings { Network }
 import ./report
+import ./stations { Stations }
 import ./tolerances { Tolerances }
 
 // Adds the dew point and the wet bulb, with their uncertainties, to station readings.
 data Options {
   tolerances: cli.File,       // a CSV file of each sensor model's tolerance
+  stations: cli.File?,        // a CSV file of each station's height and sensors
   readings: cli.FileOrDash?,  // a CSV file of readings, or else standard input
 }
 
-Options is cli.Cli { tolerances as "-t --tolerances FILE", readings as "READINGS" }
+Options is cli.Cli {
+  tolerances as "-t --tolerances FILE", stations as "-s --stations FILE", readings as "READINGS"
+}
 
 // Bytes that aren't UTF-8 spoil only the field that they're in.
 fn read_text(path: Path?) -> Text { io.reader_or_stdin(path).read_all().utf8_lossy() }
 
 fn main() -> u8 {
   // The report is given every line of the readings, so its line numbers are the file's.
-  claim before report.print(lines, header, tolerances) {
+  claim before report.print(lines, header, network) {
     last read_text(_) returned text
       and lines == text.lines()
       and are_cells_of(header.names, lines[0])
       and last Tolerances.parse returned parsed
-      and identical(parsed, tolerances)
+      and identical(parsed, network.tolerances)
   }
 
   // Nothing else writes to standard output, but for the help.
@@ -52,16 +56,23 @@ fn main() -> u8 {
     return io.report(2, "psychro: can't use the tolerances: {e}")
   }
 
+  stations = options.stations.map(
+    file => Stations.parse(read_text(file.path()), tolerances)
+  ) catch e {
+    return io.report(2, "psychro: can't use the stations: {e}")
+  }
+
+  network = Network { tolerances, stations }
   text = read_text(options.readings?.path()) catch e {
     return io.report(2, "psychro: can't use the readings: {e}")
   }
 
   lines = text.lines()
-  header = Header.of_file(lines, readings.columns) catch e {
+  header = Header.of_file(lines, network.required_columns(), network.optional_columns()) catch e {
     return io.report(2, "psychro: can't use the readings: {e}")
   }
 
-  rejected = report.print(lines, header, tolerances)
+  rejected = report.print(lines, header, network)
 
   // Without this, a full disk could look like a run that only rejected some lines.
   if Stdout.flush() is :failed(_) { return io.report(3, "psychro: the output is incomplete") }

@@ -1,16 +1,30 @@
 // One line of the day's readings.
 import ./fields { Fault, Record, instant_in, is_text }
 import ./psychrometry { Air }
-import ./stations { Setup }
-import ./tolerances { Tolerances, is_listed }
+import ./stations { Setup, Stations }
+import ./tolerances { Quantity, Tolerances, is_listed }
 
 // What a station reported. Its row repeats these as they were written.
 pub const observed_columns: [Str] = [
   "station", "time", "temperature_c", "humidity_pct", "pressure_hpa",
 ]
 
-pub const columns: List<Str> =
-  observed_columns + ["temperature_sensor", "humidity_sensor", "pressure_sensor"]
+const sensor_columns: [Str] = ["temperature_sensor", "humidity_sensor", "pressure_sensor"]
+
+pub const columns: List<Str> = observed_columns + sensor_columns
+
+// What's known before any reading is read. The stations are none without their option.
+pub data Network { tolerances: Tolerances, stations: Stations? }
+
+pub fn Network.has_stations(self) -> Bool { @stations is not none }
+
+pub fn Network.required_columns(self) -> [Str] {
+  if @has_stations() { observed_columns } else { columns }
+}
+
+pub fn Network.optional_columns(self) -> [Str] {
+  if @has_stations() { sensor_columns } else { [] }
+}
 
 pub data Reading {
   observed: List<Text>,
@@ -25,38 +39,78 @@ pub fn Reading.station_air(self) -> Air<F64> {
   Air { ..@air, pressure: setup.station_pressure(@air.pressure) }
 }
 
+// Checks the station and the time, and then finds their setup if the run has stations.
+fn find_setup(record: Record, network: Network) -> Setup? {
+  station = record.text("station")
+  if network.stations is some(stations) and not stations.has(station) {
+    fail Fault { field: "station", problem: :unknown_station }
+  }
+
+  time = record.instant("time")
+  stations = try network.stations
+  setup = stations.setup_at(station, time)
+    else fail Fault { field: "time", problem: :before_first_setup }
+  setup
+}
+
+// A model on the line wins over the setup's. With no setup, the line has to name one.
+fn tolerance_of(
+  record: Record,
+  field: Str,
+  quantity: Quantity,
+  tolerances: Tolerances,
+  of_setup: F64?,
+) -> F64 {
+  if of_setup is some(tolerance) and not record.gives(field) { return tolerance }
+  tolerances.of_sensor(record, field, quantity)
+}
+
 spec fn is_written(record: Record, field: Str, number: F64) -> Bool {
   identical(record.cell(field).to_float(), some(number))
 }
 
+// The setup that's in force for the line's station at the line's time.
+spec fn setup_for(record: Record, network: Network) -> Setup? {
+  (try network.stations).setup_at(record.cell("station"), try instant_in(record.cell("time")))
+}
+
+// True if it's the line that has to say what this sensor is, and not a setup.
+spec fn is_up_to_line(record: Record, field: Str, network: Network) -> Bool {
+  network.stations is none or record.gives(field)
+}
+
+spec fn is_bad_sensor(record: Record, field: Str, quantity: Quantity, network: Network) -> Bool {
+  is_up_to_line(record, field, network)
+    and not is_listed(record.cell(field), quantity, network.tolerances)
+}
+
 // The field to blame, or none if they're all good.
-pub spec fn first_bad_field(record: Record, tolerances: Tolerances) -> Str? {
+pub spec fn first_bad_field(record: Record, network: Network) -> Str? {
   if not is_text(record.cell("station")) { return "station" }
+  if network.stations is some(stations) and not stations.has(record.cell("station")) {
+    return "station"
+  }
+
   if instant_in(record.cell("time")) is none { return "time" }
+  if network.stations is not none and setup_for(record, network) is none { return "time" }
   if record.cell("temperature_c").to_float() is none { return "temperature_c" }
   if record.cell("humidity_pct").to_float() is none { return "humidity_pct" }
   if record.cell("pressure_hpa").to_float() is none { return "pressure_hpa" }
-  if not is_listed(record.cell("temperature_sensor"), :temperature, tolerances) {
+  if is_bad_sensor(record, "temperature_sensor", :temperature, network) {
     return "temperature_sensor"
   }
 
-  if not is_listed(record.cell("humidity_sensor"), :humidity, tolerances) {
-    return "humidity_sensor"
-  }
-
-  if not is_listed(record.cell("pressure_sensor"), :pressure, tolerances) {
-    return "pressure_sensor"
-  }
-
+  if is_bad_sensor(record, "humidity_sensor", :humidity, network) { return "humidity_sensor" }
+  if is_bad_sensor(record, "pressure_sensor", :pressure, network) { return "pressure_sensor" }
   none
 }
 
 // Fails with the first field that can't be used. A number needn't be in range to be read.
-pub fn Reading.parse(record: Record, tolerances: Tolerances) -> Reading {
+pub fn Reading.parse(record: Record, network: Network) -> Reading {
   // Good fields are always accepted, and a refusal names a field that's bad.
-  claim succeeds == (first_bad_field(record, tolerances) is none)
+  claim succeeds == (first_bad_field(record, network) is none)
   claim if fails Fault(fault) {
-    first_bad_field(record, tolerances) is some(field) and fault.field == field
+    first_bad_field(record, network) is some(field) and fault.field == field
   }
 
   // No reading reaches the archive without a station.
@@ -69,20 +123,41 @@ pub fn Reading.parse(record: Record, tolerances: Tolerances) -> Reading {
       and is_written(record, "pressure_hpa", result.air.pressure)
   }
 
-  // Each tolerance is the one listed for that sensor's model and quantity.
+  claim if succeeds { identical(result.setup, setup_for(record, network)) }
+  claim if succeeds { (result.setup is none) == (network.stations is none) }
+
+  // Each tolerance is the one listed for the model on the line, or else it's the setup's.
   claim if succeeds {
     identical(
-      tolerances.get(record.cell("temperature_sensor"), :temperature),
       some(result.tolerance.temperature),
+      if is_up_to_line(record, "temperature_sensor", network) {
+        network.tolerances.get(record.cell("temperature_sensor"), :temperature)
+      } else {
+        result.setup?.tolerance.temperature
+      },
     )
-      and identical(
-        tolerances.get(record.cell("humidity_sensor"), :humidity),
-        some(result.tolerance.humidity),
-      )
-      and identical(
-        tolerances.get(record.cell("pressure_sensor"), :pressure),
-        some(result.tolerance.pressure),
-      )
+  }
+
+  claim if succeeds {
+    identical(
+      some(result.tolerance.humidity),
+      if is_up_to_line(record, "humidity_sensor", network) {
+        network.tolerances.get(record.cell("humidity_sensor"), :humidity)
+      } else {
+        result.setup?.tolerance.humidity
+      },
+    )
+  }
+
+  claim if succeeds {
+    identical(
+      some(result.tolerance.pressure),
+      if is_up_to_line(record, "pressure_sensor", network) {
+        network.tolerances.get(record.cell("pressure_sensor"), :pressure)
+      } else {
+        result.setup?.tolerance.pressure
+      },
+    )
   }
 
   claim if succeeds {
@@ -90,19 +165,27 @@ pub fn Reading.parse(record: Record, tolerances: Tolerances) -> Reading {
       and every i, field in observed_columns { result.observed[i] == record.cell(field) }
   }
 
-  _ = record.text("station")
-  _ = record.instant("time")
+  setup = find_setup(record, network)
   air = Air {
     temperature: record.number("temperature_c"),
     humidity: record.number("humidity_pct"),
     pressure: record.number("pressure_hpa"),
   }
 
+  listed = network.tolerances
+  usual = setup?.tolerance
   tolerance = Air {
-    temperature: tolerances.of_sensor(record, "temperature_sensor", :temperature),
-    humidity: tolerances.of_sensor(record, "humidity_sensor", :humidity),
-    pressure: tolerances.of_sensor(record, "pressure_sensor", :pressure),
+    temperature: tolerance_of(
+      record,
+      "temperature_sensor",
+      :temperature,
+      listed,
+      usual?.temperature,
+    ),
+    humidity: tolerance_of(record, "humidity_sensor", :humidity, listed, usual?.humidity),
+    pressure: tolerance_of(record, "pressure_sensor", :pressure, listed, usual?.pressure),
   }
 
-  Reading { observed: observed_columns.map(field => copy record.cell(field)), air, tolerance }
+  observed = observed_columns.map(field => copy record.cell(field))
+  Reading { observed, air, tolerance, setup }
 }

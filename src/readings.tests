@@ -12,7 +12,8 @@ fn parse(cells: [Str], header: [Str] = columns) -> Reading {
     B,temperature,2
     B,humidity,3
     """)
-  Reading.parse(Header.parse(header.join(","), columns).record(cells.join(",")), tolerances)
+  record = Header.parse(header.join(","), columns).record(cells.join(","))
+  Reading.parse(record, Network { tolerances, stations: none })
 }
 
 fn parse_with(position: Size, cell: Str) -> Reading {

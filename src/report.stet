@@ -2,11 +2,10 @@
 // were joined, so each line is read by the nearest header above it.
 import io
 import ./fields {
-  BadLine, Fault, Header, are_cells_of, count_names, is_csv, is_first_fault, times_in,
+  BadLine, Fault, Header, are_cells_of, count_names, has_columns, is_csv, is_first_fault, times_in,
 }
-import ./readings { Reading, first_bad_field }
+import ./readings { Network, Reading, first_bad_field }
 import ./rows { Row }
-import ./tolerances { Tolerances }
 
 // The header in force. Nothing can be read by a bad one, so it rejects every line with its fault.
 type InForce = good(Header) | bad(Fault)
@@ -18,7 +17,7 @@ fn Outcome.fault(self) -> Fault? {
   if self is :rejected(fault) | :header(:bad(fault)) { fault } else { none }
 }
 
-fn reduce(line: Str, header: Header, tolerances: Tolerances) -> Outcome {
+fn reduce(line: Str, header: Header, network: Network) -> Outcome {
   claim (result is :blank) == line.is_blank()
 
   // A line gets a row exactly when it's read as a reading, whatever its numbers are.
@@ -27,7 +26,7 @@ fn reduce(line: Str, header: Header, tolerances: Tolerances) -> Outcome {
   // That's whenever it has a cell for each column and no bad field. Otherwise the fault is named.
   claim if not line.is_blank() {
     if header.record(line) returns record {
-      match first_bad_field(record, tolerances) {
+      match first_bad_field(record, network) {
         none => result is :usable(_)
         some(field) => result is :rejected(fault) and fault.field == field
       }
@@ -39,70 +38,83 @@ fn reduce(line: Str, header: Header, tolerances: Tolerances) -> Outcome {
   // The text is the row of this line's own reading.
   claim if result is :usable(text) {
     header.record(line) returns record
-      and Reading.parse(record, tolerances) returns reading
-      and rows.shows(text, Row.of(reading), false)
+      and Reading.parse(record, network) returns reading
+      and rows.shows(text, Row.of(reading), network.has_stations())
   }
 
   if line.is_blank() { return :blank }
-  reading = Reading.parse(header.record(line), tolerances) catch fault { return :rejected(fault) }
+  reading = Reading.parse(header.record(line), network) catch fault { return :rejected(fault) }
   :usable(Row.of(reading).line())
 }
 
 // The header that this line would be, or none if it has too few of the names to be one.
-fn as_header(line: Str) -> InForce? {
+fn as_header(line: Str, network: Network) -> InForce? {
   spec text = line.trim_prefix("\u{feff}")
   claim (result is not none)
     == (is_csv(text) and readings.columns.count(name => times_in(text, name) > 0) >= 2)
   claim (result is some(:good(_)))
-    == (is_csv(text) and every name in readings.columns { times_in(text, name) == 1 })
+    == (is_csv(text) and has_columns(text, network.required_columns(), network.optional_columns()))
   claim if result is some(:good(header)) { are_cells_of(header.names, text) }
-  claim if result is some(:bad(fault)) { is_first_fault(fault, text, readings.columns, []) }
+  claim if result is some(:bad(fault)) {
+    is_first_fault(fault, text, network.required_columns(), network.optional_columns())
+  }
 
   // `lines` drops a byte-order mark from the first header, so a later one loses it too.
   unmarked = line.trim_prefix("\u{feff}")
   if count_names(unmarked, readings.columns) < 2 { return none }
-  header = Header.parse(unmarked, readings.columns) catch fault { return :bad(fault) }
+  header = Header.parse(
+    unmarked,
+    network.required_columns(),
+    network.optional_columns(),
+  ) catch fault {
+    return :bad(fault)
+  }
+
   :good(header)
 }
 
 // A usable reading is never a header, whatever names are among its cells.
-fn classify(line: Str, in_force: InForce, tolerances: Tolerances) -> Outcome {
+fn classify(line: Str, in_force: InForce, network: Network) -> Outcome {
   // Only a blank line or a header goes without a row or a rejection.
   claim (result is :blank) == line.is_blank()
-  claim if result is :header(next) { as_header(line) == some(next) }
+  claim if result is :header(next) { as_header(line, network) == some(next) }
 
-  spec is_usable = in_force is :good(header) and reduce(line, header, tolerances) is :usable(_)
+  spec is_usable = in_force is :good(header) and reduce(line, header, network) is :usable(_)
   claim (result is :usable(_)) == is_usable
   claim (result is :header(_))
-    == (not line.is_blank() and not is_usable and as_header(line) is not none)
+    == (not line.is_blank() and not is_usable and as_header(line, network) is not none)
 
   // Any other line is read by the header in force, or else rejected with that header's fault.
   claim if result is :usable(_) | :rejected(_) {
     match in_force {
-      :good(header) => result == reduce(line, header, tolerances)
+      :good(header) => result == reduce(line, header, network)
       :bad(fault) => result == :rejected(fault)
     }
   }
 
   outcome: Outcome = match in_force {
-    :good(header) => reduce(line, header, tolerances)
+    :good(header) => reduce(line, header, network)
     :bad(fault) => if line.is_blank() { :blank } else { :rejected(fault) }
   }
 
-  if outcome is :rejected(_) and as_header(line) is some(next) { :header(next) } else { outcome }
+  if outcome is :rejected(_) and as_header(line, network) is some(next) {
+    :header(next)
+  } else {
+    outcome
+  }
 }
 
 // The header that's in force after these lines, of which `first` is the first.
-spec fn in_force_after(lines: [Str], first: Header, tolerances: Tolerances) -> InForce {
+spec fn in_force_after(lines: [Str], first: Header, network: Network) -> InForce {
   if lines.size <= 1 { return :good(first) }
-  earlier = in_force_after(lines[..lines.size - 1], first, tolerances)
-  if classify(lines[lines.size - 1], earlier, tolerances) is :header(next) { next } else { earlier }
+  earlier = in_force_after(lines[..lines.size - 1], first, network)
+  if classify(lines[lines.size - 1], earlier, network) is :header(next) { next } else { earlier }
 }
 
 // What becomes of the line at this index.
-spec fn outcome_at(index: Int, lines: [Str], first: Header, tolerances: Tolerances) -> Outcome {
+spec fn outcome_at(index: Int, lines: [Str], first: Header, network: Network) -> Outcome {
   if not (1 <= index < lines.size) { return :header(:good(first)) }
-  classify(lines[index], in_force_after(lines[..index], first, tolerances), tolerances)
+  classify(lines[index], in_force_after(lines[..index], first, network), network)
 }
 
 // Nothing above a good header has any say in the lines under it. Each gets what it would get if
@@ -110,21 +122,21 @@ spec fn outcome_at(index: Int, lines: [Str], first: Header, tolerances: Toleranc
 pub proof fn earlier_files_are_ignored(
   lines: [Str],
   first: Header,
-  tolerances: Tolerances,
+  network: Network,
   start: Int,
   later: Header,
   index: Int,
 ) {
   require 0 < start < index < lines.size
-  require outcome_at(start, lines, first, tolerances) == :header(:good(later))
+  require outcome_at(start, lines, first, network) == :header(:good(later))
 
-  claim in_force_after(lines[..index], first, tolerances)
-    == in_force_after(lines[start..index], later, tolerances)
-  claim outcome_at(index, lines, first, tolerances)
-    == outcome_at(index - start, lines[start..], later, tolerances)
+  claim in_force_after(lines[..index], first, network)
+    == in_force_after(lines[start..index], later, network)
+  claim outcome_at(index, lines, first, network)
+    == outcome_at(index - start, lines[start..], later, network)
 
   if index > start + 1 {
-    earlier_files_are_ignored(lines, first, tolerances, start, later, index - 1)
+    earlier_files_are_ignored(lines, first, network, start, later, index - 1)
   }
 }
 
@@ -141,14 +153,16 @@ fn rejection(number: Int, fault: Fault) -> LogLine {
 }
 
 // Takes all of the input's lines, with the header on the first, and returns how many it rejected.
-pub fn print(lines: [Str], first: Header, tolerances: Tolerances) -> Int {
+pub fn print(lines: [Str], first: Header, network: Network) -> Int {
   require lines.size > 0
 
-  spec outcomes = range_list(0, lines.size).map(i => outcome_at(i, lines, first, tolerances))
+  spec outcomes = range_list(0, lines.size).map(i => outcome_at(i, lines, first, network))
 
   // After the header comes one row for each usable line, in order, and nothing else.
   claim io.printed()
-    == rows.header(false).bytes + ['\n'] + outcomes[1..].flat_map(outcome => output_of(outcome))
+    == rows.header(network.has_stations()).bytes
+      + ['\n']
+      + outcomes[1..].flat_map(outcome => output_of(outcome))
   claim result == outcomes[1..].count(outcome => is_rejected(outcome))
 
   // Each rejected line is reported once, in order, with its own number and fault.
@@ -161,18 +175,18 @@ pub fn print(lines: [Str], first: Header, tolerances: Tolerances) -> Int {
     }
   }
 
-  Console.print(rows.header(false))
+  Console.print(rows.header(network.has_stations()))
   var in_force = InForce.good(first), rejected = 0
   for index in 1..lines.size {
-    invariant in_force == in_force_after(lines[..index], first, tolerances)
+    invariant in_force == in_force_after(lines[..index], first, network)
     invariant rejected == outcomes[1..index].count(outcome => is_rejected(outcome))
     invariant Log.line.calls.size == rejected
     invariant io.printed()
-      == rows.header(false).bytes
+      == rows.header(network.has_stations()).bytes
         + ['\n']
         + outcomes[1..index].flat_map(outcome => output_of(outcome))
 
-    outcome = classify(lines[index], in_force, tolerances)
+    outcome = classify(lines[index], in_force, network)
     if outcome.fault() is some(fault) {
       Log.line(rejection(index + 1, fault))
       rejected += 1
