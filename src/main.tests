@@ -1,5 +1,6 @@
 // These tests run the real main on a simulated machine.
 import random
+import time { Timestamp }
 import server/scenarios { CommandResult, run_command, start_command, write_file }
 
 const tolerance_file = """
@@ -604,5 +605,149 @@ test "the stations are checked after the tolerances, and before the readings" wi
       == refusal(`readings: line 1: "temperature_c" isn't in the header`)
     expect run_with_stations(input_header.replace("\n", ",pressure_sensor,humidity_sensor\n"))
       == refusal(`readings: line 1: "humidity_sensor" is in the header twice`)
+  })
+}
+
+type Hour = Int where 0 <= it <= 6
+type Offset = Int where -1439 <= it <= 1439
+type Height = Int where -500 <= it <= 9000
+type Temperature = Int where -105 <= it <= 60
+type Humidity = Int where 0 <= it <= 105
+type PressureTenths = Int where 0 <= it <= 12_000
+
+// There are few stations and hours, so that readings often tie with setups.
+data Stamp { station: Few, hour: Hour, offset: Offset }
+data SentSetup { stamp: Stamp, height: Height, is_sea_level: Bool, models: [Model; 3] }
+
+data SentReading {
+  stamp: Stamp,
+  temperature: Temperature,
+  humidity: Humidity,
+  pressure_tenths: PressureTenths,
+  models: [Model?; 3],
+}
+
+fn Stamp.cells(self) -> Text {
+  time = Timestamp.of(Moment.from_seconds(1_798_761_600 + 3600 * @hour))
+  "s{@station},{time.format_with_offset(@offset)}"
+}
+
+fn SentSetup.line(self) -> Text {
+  kind = if @is_sea_level { "sea_level" } else { "station" }
+  "{@stamp.cells()},{@height},{kind},{@models.map(model => model.name).join(",")}\n"
+}
+
+fn SentReading.pressure(self) -> F64 { F64(@pressure_tenths) / 10.0 }
+
+fn SentReading.observed(self, pressure: F64) -> Text {
+  "{@stamp.cells()},{@temperature},{@humidity},{pressure}"
+}
+
+const lettered_tolerances = """
+  model,quantity,tolerance
+  a,temperature,0.2
+  b,temperature,0.5
+  c,temperature,1
+  a,humidity,1
+  b,humidity,3
+  c,humidity,5
+  a,pressure,1
+  b,pressure,100
+  c,pressure,300
+  """
+
+// Works out a row by the ticket's words. Its values come from a run without the option.
+fn row_by_hand(reading: SentReading, setup: SentSetup) -> Text {
+  written = reading.pressure()
+  factor = (1.0 - F64(setup.height) / 44330.0).pow(5.255)
+  (at_station, at_sea_level) = if setup.is_sea_level {
+    (written * factor, written)
+  } else {
+    (written, written / factor)
+  }
+
+  models = List.filled_by(3, i => (reading.models[i] else setup.models[i]).name).join(",")
+  plain = run_command("-t sensors", input: "{input_header}{reading.observed(at_station)},{models}")
+  cells = plain.stdout.lines()[1].split(',').list()
+
+  var flags = cells[9].words().list(), shown = ""
+  if not cells[9].contains("_out_of_range") {
+    shown = if setup.is_sea_level { at_station.to_fixed(2) } else { "{written}" }
+    if at_sea_level < 870.0 or at_sea_level > 1090.0 {
+      flags.insert(if flags.has("unusual_pressure") { 1 } else { 0 }, "unusual_for_height")
+    }
+  }
+
+  "{reading.observed(written)},{shown},{cells[5..9].join(",")},{flags.join(" ")}\n"
+}
+
+test "a reading gets what it would if its setup had been written in by hand" (
+  drawn: List<SentSetup>,
+  readings: List<SentReading>,
+) with scenarios {
+  setups = Map.of(drawn, setup => ((setup.stamp.station, setup.stamp.hour), setup)).values()
+  with_tool(() => {
+    write_file("sensors", lettered_tolerances)
+    var input = copy input_header, rows = copy wide_output_header, rejections = ""
+    for index, reading in readings {
+      models = reading.models.map(model => model?.name else "").join(",")
+      input += "{reading.observed(reading.pressure())},{models}\n"
+
+      own = setups.filter(setup => setup.stamp.station == reading.stamp.station)
+      begun = own.filter(setup => setup.stamp.hour <= reading.stamp.hour)
+      if begun.max_by(setup => setup.stamp.hour) is some(setup) {
+        rows += row_by_hand(reading, setup)
+      } else if own.is_empty() {
+        rejections += "psychro: rejected line {index + 2}: \"station\" isn't in the stations\n"
+      } else {
+        reason = `"time" is before the station's first setup`
+        rejections += "psychro: rejected line {index + 2}: {reason}\n"
+      }
+    }
+
+    exit_code = if rejections.is_empty() { 0 } else { 1 }
+    for order in [setups, setups.reversed()] {
+      write_file("stations", stations_header + order.map(setup => setup.line()).join(""))
+      expect run_command("-t sensors -s stations", input: input)
+        == CommandResult { exit_code, stdout: rows, stderr: rejections }
+    }
+  })
+}
+
+test "a sensor's cell may be blank, but not garbled or cut off" with scenarios {
+  start = "harbor,{noon},20.0,50,1013.2"
+  lines = "{start},\u{a0},\"\",\n{start},,\u{fffd},\n{start}\n"
+  rejections: [Str] = [
+    `3: "humidity_sensor" has a control character, or isn't UTF-8`,
+    `4: "temperature_sensor" is missing, as the line has fewer cells than the header`,
+  ]
+
+  with_tool(() => {
+    expect run_with_stations(input_header + lines)
+      == giving("{start},1013.2,9.27,0.75,13.84,0.50,", rejections)
+  })
+}
+
+test "with stations, two sensor columns still make a header, which is a bad one" with scenarios {
+  line = "harbor,{noon},20.0,50,1013.2\n"
+  input = [
+    short_header,
+    "humidity_sensor,humidity_sensor,pressure_sensor\n",
+    line,
+    short_header,
+    line,
+  ]
+  rejections: [Str] = [`2: "station" isn't in the header`, `3: "station" isn't in the header`]
+  with_tool(() => {
+    expect run_with_stations(input.join(""))
+      == giving("harbor,{noon},20.0,50,1013.2,1013.2,9.27,0.75,13.84,0.50,", rejections)
+  })
+}
+
+test "without stations, a header still needs its sensors" with scenarios {
+  reason = `"temperature_sensor" isn't in the header`
+  with_tool(() => {
+    expect run_joined([short_header]) == refusal("readings: line 1: {reason}")
+    expect run_joined([harbor_file, short_header]) == rejecting([3], reason, [harbor_row])
   })
 }
