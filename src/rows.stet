@@ -219,9 +219,8 @@ pub fn Row.line(self) -> Text {
   }
 
   flags = @flags.map(flag => flag.name).join(" ")
-  var leading = copy @observed
-  if @station_pressure is some(cell) { leading.push(cell) }
-  cells = leading + cells_of(@dew_point) + cells_of(@wet_bulb) + [flags]
+  var cells = @observed + cells_of(@dew_point) + cells_of(@wet_bulb) + [flags]
+  if @station_pressure is some(cell) { cells.insert(@observed.size, cell) }
   var line = ""
   csv.add_exact_row(edit line, cells, ',', line_ending: :lf)
   proof csv.row_round_trip(cells, ',', "\n", [], false)
