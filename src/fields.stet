@@ -156,7 +156,10 @@ pub fn Header.parse(line: Str, required: [Str], optional: [Str] = []) -> Header 
     }
   }
 
-  for field in optional {
+  for index, field in optional {
+    invariant has_columns(line, required, optional[..index])
+
+    prove names.count(name => name == field) == times_in(line, field)
     if names.count(name => name == field) > 1 { fail Fault { field, problem: :twice_in_header } }
   }
 

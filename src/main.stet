@@ -35,6 +35,18 @@ fn main() -> u8 {
       and identical(parsed, network.tolerances)
   }
 
+  // It has stations exactly when the option is given, and they're the ones that were read.
+  claim before report.print(_, _, network) {
+    last cli.read<Options> returned options
+      and (options.stations is none) == (network.stations is none)
+  }
+
+  claim before report.print(_, _, network) {
+    if network.stations is some(stations) {
+      last Stations.parse returned parsed and identical(parsed, stations)
+    }
+  }
+
   // Nothing else writes to standard output, but for the help.
   claim report.print.calls.size <= 1
   claim never uses Stdout except [report.print, cli.read, cli.report, Stdout.flush]

@@ -19,10 +19,14 @@ pub data Network { tolerances: Tolerances, stations: Stations? }
 pub fn Network.has_stations(self) -> Bool { @stations is not none }
 
 pub fn Network.required_columns(self) -> [Str] {
+  claim result == columns[..if @stations is none { 8 } else { 5 }]
+
   if @has_stations() { observed_columns } else { columns }
 }
 
 pub fn Network.optional_columns(self) -> [Str] {
+  claim @required_columns() + result == columns
+
   if @has_stations() { sensor_columns } else { [] }
 }
 
@@ -35,6 +39,14 @@ pub data Reading {
 
 // The air that the sensors were in.
 pub fn Reading.station_air(self) -> Air<F64> {
+  // Only a pressure at sea level is changed.
+  claim if @setup is some(setup) and setup.pressure_kind is :sea_level {
+    pressure = @air.pressure * (1.0 - setup.height / 44330.0).pow(5.255)
+    identical(result, Air { ..@air, pressure })
+  } else {
+    identical(result, @air)
+  }
+
   setup = @setup else return @air
   Air { ..@air, pressure: setup.station_pressure(@air.pressure) }
 }

@@ -4,6 +4,7 @@ import ./psychrometry { Air, Estimate, is_too_dry }
 import ./readings { Reading }
 import ./rounding { Celsius, as_read, round_under }
 import ./saturation { coldest, hottest }
+import ./stations { Setup }
 
 pub type Flag =
   | temperature_out_of_range
@@ -80,6 +81,11 @@ spec fn stands_for(derived: Derived?, estimate: Estimate?) -> Bool {
     }
 }
 
+spec fn at_sea_level(written: F64, setup: Setup) -> F64 {
+  if setup.pressure_kind is :sea_level { return written }
+  written / (1.0 - setup.height / 44330.0).pow(5.255)
+}
+
 pub fn Row.of(reading: Reading) -> Row {
   spec air = reading.station_air()
   claim result.observed == reading.observed
@@ -112,8 +118,25 @@ pub fn Row.of(reading: Reading) -> Row {
   claim result.flags.has(:pressure_out_of_range) == not has_pressure
   claim result.flags.has(:unusual_pressure)
     == (is_in_range and not (300.0 <= air.pressure <= 1100.0))
+  claim result.flags.has(:unusual_for_height)
+    == (is_in_range
+      and reading.setup is some(setup)
+      and not (870.0 <= at_sea_level(reading.air.pressure, setup) <= 1090.0))
   claim result.flags.has(:dew_point_below_range) == (is_in_range and result.dew_point is none)
   claim result.flags.has(:wet_bulb_below_range) == (is_in_range and result.wet_bulb is none)
+
+  // A row has a station pressure exactly when its reading has a setup.
+  claim match reading.setup {
+    none => result.station_pressure is none
+    some(setup) => result.station_pressure is some(cell)
+      and if not is_in_range {
+        cell.is_empty()
+      } else if setup.pressure_kind is :sea_level {
+        cell == air.pressure.to_fixed(2)
+      } else {
+        reading.observed.last() is some(written) and cell == written
+      }
+  }
 
   // Air that's in range gets both values, unless it's too dry to have a dew point.
   claim if is_in_range and not is_too_dry(air) {
@@ -125,6 +148,8 @@ pub fn Row.of(reading: Reading) -> Row {
     solution = psychrometry.derive(air, reading.tolerance)
     stands_for(result.dew_point, solution.dew_point)
       and stands_for(result.wet_bulb, solution.wet_bulb)
+      and identical(result.dew_point, rounded(solution.dew_point, air))
+      and identical(result.wet_bulb, rounded(solution.wet_bulb, air))
   } else {
     result.dew_point is none and result.wet_bulb is none
   }
@@ -152,6 +177,16 @@ pub fn Row.of(reading: Reading) -> Row {
 
   station_pressure = station_pressure_cell(reading)
   Row { observed: reading.observed, station_pressure, dew_point, wet_bulb, flags }
+}
+
+// A setup changes a reading's values and uncertainties only through its station pressure.
+pub proof fn values_are_as_without_stations(reading: Reading, plain: Reading) {
+  require reading.observed.size == readings.observed_columns.size, plain.setup is none
+  require identical(plain.air, reading.station_air()), identical(plain.tolerance, reading.tolerance)
+
+  claim if Row.of(reading) returns row and Row.of(plain) returns plain_row {
+    identical(row.dew_point, plain_row.dew_point) and identical(row.wet_bulb, plain_row.wet_bulb)
+  }
 }
 
 const derived_columns: [Str] = [

@@ -1,6 +1,6 @@
 // How each station has been set up over time: its height, its kind of pressure and its sensors.
 import sorted { SortedMap }
-import ./fields { BadLine, Fault, Header, Instant, Record }
+import ./fields { BadLine, Fault, Header, Instant, Record, instant_in }
 import ./psychrometry { Air }
 import ./tolerances { Tolerances }
 
@@ -36,6 +36,25 @@ pub fn Setup.sea_level_pressure(self, written: F64) -> F64 {
 }
 
 fn Setup.parse(record: Record, tolerances: Tolerances) -> Setup {
+  // A setup has just what its line says.
+  claim if succeeds {
+    identical(record.cell("height_m").to_float(), some(result.height))
+      and -500.0 <= result.height <= 9000.0
+      and record.cell("pressure_kind") == result.pressure_kind.name
+      and identical(
+        tolerances.get(record.cell("temperature_sensor"), :temperature),
+        some(result.tolerance.temperature),
+      )
+      and identical(
+        tolerances.get(record.cell("humidity_sensor"), :humidity),
+        some(result.tolerance.humidity),
+      )
+      and identical(
+        tolerances.get(record.cell("pressure_sensor"), :pressure),
+        some(result.tolerance.pressure),
+      )
+  }
+
   height = record.number("height_m")
   if not (-500.0 <= height <= 9000.0) { fail Fault { field: "height_m", problem: :not_a_height } }
   word = record.text("pressure_kind")
@@ -52,11 +71,35 @@ fn Setup.parse(record: Record, tolerances: Tolerances) -> Setup {
 
 // Each station's setups, by the time that they start.
 pub type Stations { by_name: Map<Text, SortedMap<Instant, Setup>> }
+  claim every _, history in @by_name { history.is_valid() and history.size > 0 }
 
-pub fn Stations.has(self, station: Str) -> Bool { @by_name.has(station) }
+// The station's setup that starts at just this time.
+spec fn Stations.starting(self, station: Str, start: Instant) -> Setup? {
+  (try @by_name.get(station)).get(start)
+}
+
+pub fn Stations.has(self, station: Str) -> Bool {
+  claim result == any start: Instant { @starting(station, start) is not none }
+
+  prove if @by_name.get(station) is some(history) {
+    history.first() is some(entry) and @starting(station, entry.key) is not none
+  }
+
+  @by_name.has(station)
+}
 
 // The station's latest setup that isn't after this time.
 pub fn Stations.setup_at(self, station: Str, time: Instant) -> Setup? {
+  claim if result is none {
+    every start: Instant { time < start or @starting(station, start) is none }
+  } else {
+    any start: Instant {
+      start <= time and identical(result, @starting(station, start)) and every later: Instant {
+        not (start < later <= time) or @starting(station, later) is none
+      }
+    }
+  }
+
   history = try @by_name.get(station)
   latest = try history.iter().at_most(time).descending().first()
   latest.value
@@ -73,12 +116,58 @@ fn Stations.add(edit self, record: Record, tolerances: Tolerances) {
   _ = @by_name.get_or_insert(station, SortedMap.new()).put(start, setup)
 }
 
+// The setup that a line gives this station from this time, if it gives one.
+spec fn stated(
+  line: Str,
+  header: Header,
+  tolerances: Tolerances,
+  station: Str,
+  start: Instant,
+) -> Setup? {
+  if not line.is_blank()
+      and header.record(line) returns record
+      and record.cell("station") == station
+      and instant_in(record.cell("from")) == some(start)
+      and Setup.parse(record, tolerances) returns setup {
+    setup
+  } else {
+    none
+  }
+}
+
+// Each setup on the lines after the header is kept as it was written, and there are no others.
+// This says nothing of the lines' order, so that has no say in which setup is in force.
+spec fn holds_just(
+  stations: Stations,
+  header: Header,
+  tolerances: Tolerances,
+  lines: [Str],
+) -> Bool {
+  every station: Text, start: Instant {
+    kept = stations.starting(station, start)
+    (every i in 1..lines.size {
+      setup = stated(lines[i], header, tolerances, station, start)
+      setup is none or identical(setup, kept)
+    })
+      and (kept is none or any i in 1..lines.size {
+        stated(lines[i], header, tolerances, station, start) is not none
+      })
+  }
+}
+
 // One bad line fails the whole file, since without it a reading could take an earlier setup.
 pub fn Stations.parse(text: Str, tolerances: Tolerances) -> Stations {
+  claim if succeeds {
+    Header.of_file(text.lines(), columns) returns header
+      and holds_just(result, header, tolerances, text.lines())
+  }
+
   lines = text.lines()
   header = Header.of_file(lines, columns)
   var stations = Stations { by_name: Map() }
   for index, line in lines {
+    invariant holds_just(stations, header, tolerances, lines[..index])
+
     if index == 0 or line.is_blank() { continue }
     stations.add(header.record(line), tolerances) catch fault {
       fail BadLine { number: index + 1, fault }
@@ -86,4 +175,35 @@ pub fn Stations.parse(text: Str, tolerances: Tolerances) -> Stations {
   }
 
   stations
+}
+
+// A reading never takes another station's setup, one from its future, or one that was replaced.
+pub proof fn only_the_latest_setup_is_taken(
+  stations: Stations,
+  header: Header,
+  tolerances: Tolerances,
+  lines: [Str],
+  station: Text,
+  time: Instant,
+) {
+  require holds_just(stations, header, tolerances, lines)
+
+  claim if stations.setup_at(station, time) is some(setup) {
+    any start: Instant {
+      start <= time
+        and (any i in 1..lines.size {
+          identical(stated(lines[i], header, tolerances, station, start), some(setup))
+        })
+        and every later: Instant {
+          not (start < later <= time) or every i in 1..lines.size {
+            stated(lines[i], header, tolerances, station, later) is none
+          }
+        }
+    }
+  } else {
+    every start: Instant {
+      time < start
+        or every i in 1..lines.size { stated(lines[i], header, tolerances, station, start) is none }
+    }
+  }
 }
