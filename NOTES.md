@@ -35,7 +35,7 @@ None.
 - A bad line in the tolerances stops the run before any output. A negative tolerance is bad, and so is a second one for the same model and quantity, and a second header.
 - The stations are checked after the tolerances and before the readings. Their first bad line stops the run, even if no reading would use it, and so does a second header. Of two setups for one station and instant, the later line is the bad one, even if they agree.
 - A list of stations with only a header is good, and then every reading is rejected.
-- Times are compared to the nanosecond, so digits after a fraction's ninth don't count. A leap second counts as the second after it.
+- Times are compared to the nanosecond, so digits after a fraction's ninth don't count. A leap second comes before the midnight that follows it.
 - With the stations, a sensor's cell that has only spaces of any kind leaves the setup's model in force, but a garbled one rejects the line. A misspelled sensor column is ignored like any other, so the setup's model is used.
 - A pressure at sea level that's so large or small that its station pressure overflows, or becomes 0, gets `pressure_out_of_range`.
 - Humidity below freezing is taken against ice.

@@ -251,10 +251,16 @@ pub fn Record.number(self, field: Str) -> F64 {
 }
 
 // Seconds since 1970, and then nanoseconds. These sort in time order, whatever offset was written.
+// A leap second counts on from the second before it, so its nanoseconds start at a billion.
 pub type Instant = (Int, Int)
 
 pub spec fn instant_in(cell: Str) -> Instant? {
-  if is_text(cell) and Timestamp.parse(cell) returns written { written.to_parts() } else { none }
+  if is_text(cell) and Timestamp.parse(cell) returns written {
+    (seconds, nanos) = written.to_parts()
+    if cell.get(17) == '6' { (seconds - 1, nanos + 1_000_000_000) } else { (seconds, nanos) }
+  } else {
+    none
+  }
 }
 
 pub fn Record.instant(self, field: Str) -> Instant {
@@ -264,5 +270,9 @@ pub fn Record.instant(self, field: Str) -> Instant {
 
   cell = @text(field)
   written = Timestamp.parse(cell) catch _ { fail Fault { field, problem: :not_a_time(cell) } }
-  written.to_parts()
+  (seconds, nanos) = written.to_parts()
+
+  // A Timestamp takes 23:59:60 for the next second, which would tie it with a later time.
+  is_leap_second = cell.get("2016-12-31T23:59:".size) == '6'
+  if is_leap_second { (seconds - 1, nanos + 1_000_000_000) } else { (seconds, nanos) }
 }
