@@ -18,7 +18,7 @@ With no file of readings, it reads standard input. It exits with 0 if it rejecte
 Both are CSV with a header. Their columns may be in any order, and other columns are ignored, though they must be well-formed CSV too.
 
 - **Tolerances** have `model`, `quantity` (`temperature`, `humidity` or `pressure`) and `tolerance` (± °C, percentage points or hPa).
-- **Readings** have `station`, `time` (RFC 3339), `temperature_c`, `humidity_pct`, `pressure_hpa` (at the station, not reduced to sea level), and each sensor's model in `temperature_sensor`, `humidity_sensor` and `pressure_sensor`.
+- **Readings** have `station`, `time` (RFC 3339), `temperature_c`, `humidity_pct`, `pressure_hpa` (at the station, not reduced to sea level), and each sensor's model in `temperature_sensor`, `humidity_sensor` and `pressure_sensor`. A list of stations, described below, can stand in for the last three, and allows pressures at sea level.
 
 A row's flags are separated by spaces.
 
@@ -26,10 +26,35 @@ A row's flags are separated by spaces.
 |-|-|-|
 | `humidity_out_of_range` | it's outside 0 to 100 percent | both values |
 | `temperature_out_of_range` | it's outside the formulas' -100 to 100 °C | both values |
-| `pressure_out_of_range` | it's 0 or less | both values |
+| `pressure_out_of_range` | it's 0 or less, or the station pressure overflows | both values |
 | `unusual_pressure` | it's outside 300 to 1,100 hPa, so perhaps in another unit | nothing |
+| `unusual_for_height` | with a list of stations, the pressure at sea level is outside 870 to 1,090 hPa | nothing |
 | `dew_point_below_range`, `wet_bulb_below_range` | the value is below -100 °C, as the dew point is at 0 percent | that value |
 | `uncertainty_too_large` | an absurd tolerance, such as 1e308, overflows an uncertainty | that uncertainty |
+
+## A list of stations
+With `-s` or `--stations`, the readings needn't name their sensors, and their pressure may be reduced to sea level.
+
+    tmp/main --tolerances examples/tolerances.csv --stations examples/stations.csv examples/loggers.csv
+
+The stations are CSV, like the tolerances.
+
+    station,from,height_m,pressure_kind,temperature_sensor,humidity_sensor,pressure_sensor
+    harbor,2026-01-01T00:00:00Z,4,station,DHT22,DHT22,BMP180
+    mesa,2026-06-01T00:00:00Z,1500,sea_level,DHT22,DHT22,BMP180
+    ridge,2026-03-15T00:00:00Z,1480,station,BME280,BME280,BME280
+
+The readings there have just the first five columns, and give these rows. The ridge's pressure is too high to have been measured at 1,480 m.
+
+    station,time,temperature_c,humidity_pct,pressure_hpa,station_pressure_hpa,dew_point_c,dew_point_uncertainty_c,wet_bulb_c,wet_bulb_uncertainty_c,flags
+    harbor,2027-01-06T12:00:00Z,20.0,50,1013.2,1013.2,9.27,0.75,13.84,0.50,
+    mesa,2027-01-06T12:00:00Z,30.0,15,1013.2,845.54,0.57,1.89,13.58,0.62,
+    ridge,2027-01-06T12:00:00Z,-8.4,71,1008.0,1008.0,-12.25,1.08,-9.44,0.94,unusual_for_height
+
+- **Setups.** Each line is a setup, in force from its time `from` until that station's next one. Lines may be in any order. `height_m` is from -500 to 9,000, and `pressure_kind` is `station` or `sea_level`. A bad line stops the run with 2, and so does a second setup for one station and instant.
+- **Sensors.** A reading takes its sensors from the setup in force at its time. Each sensor column is optional, and a model that's written there wins. A reading with no setup is rejected, even if it names all three.
+- **Pressure.** The factor for a height is (1 − height / 44330) to the power 5.255. A `sea_level` pressure is multiplied by it to give the station pressure, and a `station` pressure is divided by it to give the one at sea level. The wet bulb and the other pressure flags go by the unrounded station pressure, and the sensor's tolerance isn't scaled.
+- **`station_pressure_hpa`** repeats a `station` pressure as it was written, and is otherwise to the nearest hundredth. It's empty in a row with an `_out_of_range` flag.
 
 ## Joined files
 To run several files of readings, join them. Each may have its own columns, in its own order.
@@ -38,16 +63,18 @@ To run several files of readings, join them. Each may have its own columns, in i
 
 The output has one header, and line numbers count through the whole input.
 
-A later line is a header if it's well-formed CSV, isn't a usable reading under the header in force, and has two or more different names of the eight required columns among its cells. A byte-order mark may come first. It replaces the header in force, up to the next one.
+A later line is a header if it's well-formed CSV, isn't a usable reading under the header in force, and has two or more different names of the readings' eight columns among its cells. A byte-order mark may come first. It replaces the header in force, up to the next one.
 
-- If it has each of the eight names exactly once, it gets no row and no rejection.
-- Otherwise it's rejected, and so is every line under it that isn't blank. Each rejection names the first required column, in the order above, that the header lacks or repeats, as in `psychro: rejected line 5: "temperature_c" isn't in the header`. The run goes on, and exits with 1.
+- If it has each of the eight names exactly once, it gets no row and no rejection. With a list of stations, it may lack any of the three sensors.
+- Otherwise it's rejected, and so is every line under it that isn't blank. Each rejection names the first column, in the order above, that the header needs and lacks, or repeats, as in `psychro: rejected line 5: "temperature_c" isn't in the header`. The run goes on, and exits with 1.
 
 A bad first header stops the run with 2.
 
 ## Limits
+- **The factor assumes a standard atmosphere.** A logger that reduces its pressure another way, such as by the day's temperature, gets a station pressure that's somewhat off, and more so the higher it is.
+- **`unusual_for_height` misses a wrong `pressure_kind` at a low station.** In average weather, a pressure at sea level that's listed as `station` is only flagged above about 600 m, and the opposite mistake above about 1,250 m.
 - **Not every header is recognized.** One with fewer than two of the names isn't, and nor is one that isn't well-formed CSV. It's rejected as a bad reading, and the lines under it are read by the header before it, which can give wrong rows with no flag. A header whose other columns are named like a time, numbers and sensor models could even be a usable reading, and then it gets a row and no rejection.
-- **Each joined file must end with a line ending.** Otherwise its last line runs into the next file's header, and that reading is lost. The line usually becomes a bad header, so the next file is rejected too. If it still has all eight names, it gets no rejection itself, though the lines under it have too few cells. If the header began with a quote, the line may not be well-formed CSV, and then it isn't recognized.
+- **Each joined file must end with a line ending.** Otherwise its last line runs into the next file's header, and that reading is lost. The line usually becomes a bad header, so the next file is rejected too. If it still has all the names that it needs, it gets no rejection itself, though the lines under it have too few cells. If the header began with a quote, the line may not be well-formed CSV, and then it isn't recognized.
 - **A last line with no line ending is trusted,** so a file that was cut short can go unnoticed. If its last column is a number, a humidity of 85 can be read as 8, with exit code 0.
 - **Humidity below freezing is taken against ice.** For a sensor that reports it against water, the dew point comes out too low, by about 1.1 °C when the air is at -10 °C.
 - **An uncertainty uses the slopes at the reading.** It leaves out the wet bulb's jump at freezing, and it's rough in very dry air.
@@ -61,18 +88,24 @@ An uncertainty is the root sum of squares of each sensor's tolerance times the v
 **Lines**
 - After its header, the output is one row for each accepted line, in the input's order, and nothing else.
 - A line that isn't blank is accepted exactly when the nearest header above it is good, and the line is well-formed CSV, has a cell for each of that header's columns, and has no bad field.
-- Any other line that isn't blank is a header exactly when it's well-formed CSV with two or more of the names. It's a good one exactly when it has each of the eight once.
+- Any other line that isn't blank is a header exactly when it's well-formed CSV with two or more of the names. It's a good one exactly when it has each of the eight once, though with a list of stations it may lack the sensors.
 - The lines under a good header get just what they'd get if the input began there, apart from their numbers.
-- Every line that isn't blank, accepted or a good header gets one rejection, which starts with its number in the input. For a bad header and the lines under it, that names the first column that it lacks or repeats. Otherwise a bad field is named, and so is the first missing column of a line that's cut short.
+- Every line that isn't blank, accepted or a good header gets one rejection, which starts with its number in the input. For a bad header and the lines under it, that names the first column that it needs and lacks, or repeats. Otherwise a bad field is named, and so is the first missing column of a line that's cut short.
 - If a run gets as far as printing its header, the exit code is 3 if standard output couldn't be written, or else 1 if a line was rejected, or else 0.
 
 **Readings**
 - A reading's temperature, humidity and pressure are the numbers written under those columns. If one is empty or isn't a number, the line is rejected, so none becomes a zero or is clipped.
 - A reading always has a station, which is more than spaces.
-- Its three tolerances are the ones that the tolerances file lists for its own three sensors.
+- Its three tolerances are the ones that the tolerances file lists for its own three sensors. With a list of stations, each is for the model on its line if there is one, and otherwise for its setup's.
+
+**Stations**
+- A setup has the height, the kind of pressure and the sensors that its line gives, and its height is in range.
+- A reading takes its own station's latest setup that isn't after its time, whatever the order of the lines. If there's none, it's rejected.
+- Its station pressure is the written one, times the factor for `sea_level`. Its values and uncertainties are just those of a reading with no setup that has that pressure and the same temperature, humidity and tolerances.
+- `station_pressure_hpa` and `unusual_for_height` are as described above. Without the option, no reading has a setup, and no row has either.
 
 **Rows**
-- A row reads back as one CSV record, with each cell under its own column. It repeats what its line observed, and has the values solved for that line's air and tolerances, to about a hundredth.
+- A row reads back as one CSV record, with each cell under its own column. It repeats what its line observed, and has the values solved for that line's air, at its station pressure, and its tolerances, to about a hundredth.
 - The three `_out_of_range` flags and `unusual_pressure` are raised exactly when the table says, except that a row with one of the three doesn't get `unusual_pressure`. Nothing is derived for such a row.
 - Any other row has both values, unless its air holds less vapor than saturates it at -100 °C. No value or uncertainty is left out without a flag. An uncertainty that overflows is left out, and every other one is printed.
 - After rounding, the dew point is never above the wet bulb, and neither is above the air temperature.
@@ -81,7 +114,7 @@ An uncertainty is the root sum of squares of each sensor's tolerance times the v
 - They're about runs that don't panic, and they rely on the claims of Stet's own libraries, such as its CSV reader and writer.
 - They start from each file's text. Opening the right file and decoding its bytes are only tested.
 - They're about numbers as 64-bit floats, so a digit past the fifteenth may be lost. That a value's printed digits read back as that value is tested, for every hundredth in range.
-- The prover can't follow `exp` or `ln`, so nothing is proved about what the formulas give.
+- The prover can't follow `exp`, `ln` or powers, so nothing is proved about what the formulas give.
 
 ## What's only tested
 - That the values are right, and that they switch to ice at freezing. They're compared with published tables and with a slow model that uses other formulas.
@@ -90,7 +123,9 @@ An uncertainty is the root sum of squares of each sensor's tolerance times the v
 - That a value is rounded to the nearest hundredth where it can be.
 - Which column is named for broken CSV or extra cells, and the reason that a rejection gives.
 - That a file's text gives the same lines and header when it's joined as when it's alone, whatever its line endings and byte-order marks. Drawn files are run both ways.
-- That good files are accepted, and that a bad line in the tolerances stops the run.
+- That good files are accepted, and that a bad line in the tolerances or the stations stops the run, and which line and field are named.
+- The order of a row's flags, and that a leap second falls between the seconds around it.
+- That a whole run with stations gives the values of one without, whose lines have the sensors and station pressures written in. Drawn setups are run both ways, and so are a million readings against 10,000 setups.
 
 ## What's checked as it runs
 The program panics if a search doesn't settle, or if it looks for a column that the header wasn't required to have. No test has reached either, even with the most extreme air.
