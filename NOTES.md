@@ -1,7 +1,7 @@
 # Notes
 
 ## Open questions
-None.
+**What should a row show when its air holds more vapor than saturates it over ice?** A `water` sensor reports that in ordinary freezing fog: above about 91 percent at -10 °C, or 82 percent at -20 °C. The frost point and the ice bulb are then warmer than the air, which rule 4 forbids, and the air temperature in their place would break rule 5. So the row gets the flag `above_ice_saturation` and neither value. To have the values, the owner would have to relax rule 4 for these rows.
 
 ## Rules that must always hold
 1. Each usable reading gives exactly one row, and the rows are in the order of the input.
@@ -16,6 +16,8 @@ None.
 10. With the stations, a reading only ever takes its own station's latest setup that isn't after its time, however the stations' lines are ordered.
 11. Its values and uncertainties are just those that it would get without the stations, had its line named those sensors and given its station pressure.
 12. Without `--stations`, nothing about setups applies: a line names all three sensors, its pressure is the station's, and a row has no `station_pressure_hpa` or `unusual_for_height`.
+13. A reading's humidity is taken the way that its own humidity sensor's model says, and never another sensor's. That's the sensor whose tolerance it takes.
+14. A reading at or above 0 °C, or one whose humidity sensor doesn't say `water`, gets the row that it would get if the tolerances had no `relative_to`.
 
 ## Other rules
 - All the files are CSV with a header. Without the stations, each reading names the model of each of its three sensors.
@@ -23,7 +25,7 @@ None.
 - A record is one line, so a quoted cell can't hold a line break. A note of several lines is rejected, but a line inside it that looks like a reading or a header is taken for one.
 - A last line with no line ending is trusted, so a file that was cut short can go unnoticed.
 - Blank lines are skipped, but they count in line numbers, and the first header is line 1.
-- Plain spaces around a cell are dropped, but one outside a cell's quotes rejects the line. Column names, models, quantities, stations and kinds of pressure must match exactly, including their case.
+- Plain spaces around a cell are dropped, but one outside a cell's quotes rejects the line. Column names, models, quantities, stations, kinds of pressure and `relative_to` must match exactly, including their case.
 - A later header is read just as a first one is, so it may start with one byte-order mark or two.
 - Under a bad header, a line's rejection gives the header's fault, even if the line has one of its own.
 - A cell is missing if it has nothing but spaces of any kind, such as no-break or zero-width ones.
@@ -33,12 +35,14 @@ None.
 - A station is printed as it was written, even if a spreadsheet would take it for a formula.
 - Repeated readings aren't merged. Each gets its own row.
 - A bad line in the tolerances stops the run before any output. A negative tolerance is bad, and so is a second one for the same model and quantity, and a second header.
+- A humidity line's `relative_to` is checked last, even after whether the line is a second one. A cell with only spaces of any kind is blank, and a garbled one is refused like any other wrong word. A misspelled `relative_to` column is ignored like any other, so every sensor is taken against ice.
 - The stations are checked after the tolerances and before the readings. Their first bad line stops the run, even if no reading would use it, and so does a second header. Of two setups for one station and instant, the later line is the bad one, even if they agree.
 - A list of stations with only a header is good, and then every reading is rejected.
 - Times are compared to the nanosecond, so digits after a fraction's ninth don't count. A leap second comes before the midnight that follows it.
 - With the stations, a sensor's cell that has only spaces of any kind leaves the setup's model in force, but a garbled one rejects the line. A misspelled sensor column is ignored like any other, so the setup's model is used.
 - A pressure at sea level that's so large or small that its station pressure overflows, or becomes 0, gets `pressure_out_of_range`.
-- Humidity below freezing is taken against ice.
+- Humidity below freezing is taken against ice, unless its sensor's `relative_to` is `water`. The values are still the frost point and an ice bulb, and the humidity's tolerance isn't scaled.
+- `above_ice_saturation` goes by the unrounded vapor pressure, however small the excess. Its row keeps its station pressure and any `unusual_` flags.
 - A humidity outside 0 to 100 percent gets a flagged row, with its numbers as they were written and no derived values.
 - A flag doesn't change the exit code. A row with an `_out_of_range` flag gets no other kind.
 - Derived numbers are rounded to the nearest hundredth, but a value goes down if the nearest would be above the air temperature.
