@@ -14,6 +14,7 @@ pub type Problem =
   | not_a_time(Text)
   | unknown_model(Text)
   | not_a_quantity(Text)
+  | not_ice_or_water(Text)
   | not_a_height
   | not_a_pressure_kind(Text)
   | negative
@@ -41,6 +42,7 @@ pub Fault is Shown {
       :not_a_time(cell) => "{@field} isn't written like 2027-01-06T14:00:00Z: {cell}"
       :unknown_model(cell) => "{@field} has no tolerance listed for its quantity: {cell}"
       :not_a_quantity(cell) => "{@field} isn't temperature, humidity or pressure: {cell}"
+      :not_ice_or_water(cell) => "{@field} isn't ice or water: {cell}"
       :not_a_height => "{@field} is outside -500 to 9,000"
       :not_a_pressure_kind(cell) => "{@field} isn't station or sea_level: {cell}"
       :negative => "{@field} is negative"

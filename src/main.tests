@@ -751,3 +751,31 @@ test "without stations, a header still needs its sensors" with scenarios {
     expect run_joined([harbor_file, short_header]) == rejecting([3], reason, [harbor_row])
   })
 }
+
+const water_tolerances = """
+  model,quantity,tolerance,relative_to
+  DHT22,temperature,0.5,
+  DHT22,humidity,2,
+  SHT31,temperature,0.3,
+  SHT31,humidity,2,water
+  BME280,humidity,3,ice
+  BMP180,pressure,2.5,
+  """
+
+fn run_with_tolerances(tolerances: Str, lines: Str = "") -> CommandResult {
+  write_file("sensors", tolerances)
+  run_command("-t sensors", input: input_header + lines)
+}
+
+test "a bad relative_to stops the run, and so does a second such column" with scenarios {
+  line = "harbor,2027-01-06T01:00:00Z,20.0,50,1013.2,DHT22,DHT22,BMP180\n"
+  negative = "relative_to,model,quantity,tolerance\nsteam,SHT31,humidity,-2\n"
+  twice = "model,quantity,tolerance,relative_to,relative_to\nSHT31,humidity,2,water,water\n"
+  with_tool(() => {
+    expect run_with_tolerances(water_tolerances.replace("water", "Water"), line)
+      == refusal(`tolerances: line 5: "relative_to" isn't ice or water: Water`)
+    expect run_with_tolerances(negative) == refusal(`tolerances: line 2: "tolerance" is negative`)
+    expect run_with_tolerances(twice)
+      == refusal(`tolerances: line 1: "relative_to" is in the header twice`)
+  })
+}

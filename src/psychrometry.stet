@@ -3,7 +3,7 @@ import extra/dual { Dual, Elementary }
 import ./newton { Sloped }
 import ./saturation { Phase, coldest, freezing, hottest }
 
-// One number for each sensor: °C, percent and hPa.
+// One value for each sensor. Numbers are in °C, percent and hPa.
 pub data Air<T> { temperature: T, humidity: T, pressure: T }
 
 // Humidity is relative to ice when the air is below freezing. Relative to water, damp air would

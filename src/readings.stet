@@ -2,7 +2,7 @@
 import ./fields { Fault, Record, instant_in, is_text }
 import ./psychrometry { Air }
 import ./stations { Setup, Stations }
-import ./tolerances { Quantity, Tolerances, is_listed }
+import ./tolerances { Quantity, Rating, Tolerances, is_listed }
 
 // What a station reported. Its row repeats these as they were written.
 pub const observed_columns: [Str] = [
@@ -33,7 +33,7 @@ pub fn Network.optional_columns(self) -> [Str] {
 pub data Reading {
   observed: List<Text>,
   air: Air<F64>,  // As it was written, so its pressure may be the one at sea level.
-  tolerance: Air<F64>,
+  ratings: Air<Rating>,
   setup: Setup? = none,  // It's none if the run has no stations.
 }
 
@@ -51,6 +51,14 @@ pub fn Reading.station_air(self) -> Air<F64> {
   Air { ..@air, pressure: setup.station_pressure(@air.pressure) }
 }
 
+pub fn Reading.tolerance(self) -> Air<F64> {
+  Air {
+    temperature: @ratings.temperature.tolerance,
+    humidity: @ratings.humidity.tolerance,
+    pressure: @ratings.pressure.tolerance,
+  }
+}
+
 // Checks the station and the time, and then finds their setup if the run has stations.
 fn find_setup(record: Record, network: Network) -> Setup? {
   station = record.text("station")
@@ -66,14 +74,14 @@ fn find_setup(record: Record, network: Network) -> Setup? {
 }
 
 // A model on the line wins over the setup's. With no setup, the line has to name one.
-fn tolerance_of(
+fn rating_of(
   record: Record,
   field: Str,
   quantity: Quantity,
   tolerances: Tolerances,
-  of_setup: F64?,
-) -> F64 {
-  if of_setup is some(tolerance) and not record.gives(field) { return tolerance }
+  of_setup: Rating?,
+) -> Rating {
+  if of_setup is some(rating) and not record.gives(field) { return rating }
   tolerances.of_sensor(record, field, quantity)
 }
 
@@ -138,36 +146,36 @@ pub fn Reading.parse(record: Record, network: Network) -> Reading {
   claim if succeeds { identical(result.setup, setup_for(record, network)) }
   claim if succeeds { (result.setup is none) == (network.stations is none) }
 
-  // Each tolerance is the one listed for the model on the line, or else it's the setup's.
+  // Each rating is the one listed for the model on the line, or else it's the setup's.
   claim if succeeds {
     identical(
-      some(result.tolerance.temperature),
+      some(result.ratings.temperature),
       if is_up_to_line(record, "temperature_sensor", network) {
         network.tolerances.get(record.cell("temperature_sensor"), :temperature)
       } else {
-        result.setup?.tolerance.temperature
+        result.setup?.ratings.temperature
       },
     )
   }
 
   claim if succeeds {
     identical(
-      some(result.tolerance.humidity),
+      some(result.ratings.humidity),
       if is_up_to_line(record, "humidity_sensor", network) {
         network.tolerances.get(record.cell("humidity_sensor"), :humidity)
       } else {
-        result.setup?.tolerance.humidity
+        result.setup?.ratings.humidity
       },
     )
   }
 
   claim if succeeds {
     identical(
-      some(result.tolerance.pressure),
+      some(result.ratings.pressure),
       if is_up_to_line(record, "pressure_sensor", network) {
         network.tolerances.get(record.cell("pressure_sensor"), :pressure)
       } else {
-        result.setup?.tolerance.pressure
+        result.setup?.ratings.pressure
       },
     )
   }
@@ -185,19 +193,13 @@ pub fn Reading.parse(record: Record, network: Network) -> Reading {
   }
 
   listed = network.tolerances
-  usual = setup?.tolerance
-  tolerance = Air {
-    temperature: tolerance_of(
-      record,
-      "temperature_sensor",
-      :temperature,
-      listed,
-      usual?.temperature,
-    ),
-    humidity: tolerance_of(record, "humidity_sensor", :humidity, listed, usual?.humidity),
-    pressure: tolerance_of(record, "pressure_sensor", :pressure, listed, usual?.pressure),
+  usual = setup?.ratings
+  ratings = Air {
+    temperature: rating_of(record, "temperature_sensor", :temperature, listed, usual?.temperature),
+    humidity: rating_of(record, "humidity_sensor", :humidity, listed, usual?.humidity),
+    pressure: rating_of(record, "pressure_sensor", :pressure, listed, usual?.pressure),
   }
 
   observed = observed_columns.map(field => copy record.cell(field))
-  Reading { observed, air, tolerance, setup }
+  Reading { observed, air, ratings, setup }
 }

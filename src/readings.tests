@@ -26,7 +26,11 @@ test "a reading has its own numbers, and the tolerances of its own sensors" {
   expect parse(good_cells) == Reading {
     observed: ["hill", "2027-01-06T14:00:00Z", "-3.50", "104", "990.1"],
     air: Air { temperature: -3.5, humidity: 104.0, pressure: 990.1 },
-    tolerance: Air { temperature: 0.5, humidity: 3.0, pressure: 1.5 },
+    ratings: Air {
+      temperature: Rating { tolerance: 0.5 },
+      humidity: Rating { tolerance: 3.0 },
+      pressure: Rating { tolerance: 1.5 },
+    },
   }
 }
 

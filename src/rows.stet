@@ -145,7 +145,7 @@ pub fn Row.of(reading: Reading) -> Row {
 
   // The values are the ones solved for this reading's own air and tolerances.
   claim if is_in_range {
-    solution = psychrometry.derive(air, reading.tolerance)
+    solution = psychrometry.derive(air, reading.tolerance())
     stands_for(result.dew_point, solution.dew_point)
       and stands_for(result.wet_bulb, solution.wet_bulb)
       and identical(result.dew_point, rounded(solution.dew_point, air))
@@ -160,7 +160,7 @@ pub fn Row.of(reading: Reading) -> Row {
     return Row { observed: reading.observed, station_pressure: reading.setup.map(_ => ""), flags }
   }
 
-  solution = psychrometry.derive(station_air, reading.tolerance)
+  solution = psychrometry.derive(station_air, reading.tolerance())
   if not is_usual_pressure(station_air.pressure) { flags.push(:unusual_pressure) }
   if not is_usual_for_height(reading) { flags.push(:unusual_for_height) }
   if solution.dew_point is none { flags.push(:dew_point_below_range) }
@@ -182,7 +182,7 @@ pub fn Row.of(reading: Reading) -> Row {
 // A setup changes a reading's values and uncertainties only through its station pressure.
 pub proof fn values_are_as_without_stations(reading: Reading, plain: Reading) {
   require reading.observed.size == readings.observed_columns.size, plain.setup is none
-  require identical(plain.air, reading.station_air()), identical(plain.tolerance, reading.tolerance)
+  require identical(plain.air, reading.station_air()), identical(plain.ratings, reading.ratings)
 
   claim if Row.of(reading) returns row and Row.of(plain) returns plain_row {
     identical(row.dew_point, plain_row.dew_point) and identical(row.wet_bulb, plain_row.wet_bulb)

@@ -1,6 +1,15 @@
 import ./stations { PressureKind, Setup }
+import ./tolerances { Rating }
 
 const typical = Air { temperature: 0.5, humidity: 3.0, pressure: 1.0 }
+
+fn rated(tolerance: Air<F64>) -> Air<Rating> {
+  Air {
+    temperature: Rating { tolerance: tolerance.temperature },
+    humidity: Rating { tolerance: tolerance.humidity },
+    pressure: Rating { tolerance: tolerance.pressure },
+  }
+}
 
 fn row(
   temperature: F64,
@@ -12,7 +21,7 @@ fn row(
   Row.of(Reading {
     observed: [copy station],
     air: Air { temperature, humidity, pressure },
-    tolerance,
+    ratings: rated(tolerance),
   })
 }
 
@@ -96,8 +105,8 @@ fn row_at(height: F64, pressure_kind: PressureKind, written: Str, humidity: F64 
   Row.of(Reading {
     observed: [copy written],
     air: Air { temperature: 30.0, humidity, pressure },
-    tolerance: typical,
-    setup: Setup { height, pressure_kind, tolerance: typical },
+    ratings: rated(typical),
+    setup: Setup { height, pressure_kind, ratings: rated(typical) },
   })
 }
 

@@ -2,7 +2,7 @@
 import sorted { SortedMap }
 import ./fields { BadLine, Fault, Header, Instant, Record, instant_in }
 import ./psychrometry { Air }
-import ./tolerances { Tolerances }
+import ./tolerances { Rating, Tolerances }
 
 const columns: [Str] = [
   "station", "from", "height_m", "pressure_kind", "temperature_sensor", "humidity_sensor",
@@ -15,7 +15,7 @@ pub type PressureKind = station | sea_level
 pub data Setup {
   height: F64,  // In meters.
   pressure_kind: PressureKind,
-  tolerance: Air<F64>,
+  ratings: Air<Rating>,
 }
 
 // The pressure at this height as a share of that at sea level, in a standard atmosphere.
@@ -43,15 +43,15 @@ fn Setup.parse(record: Record, tolerances: Tolerances) -> Setup {
       and record.cell("pressure_kind") == result.pressure_kind.name
       and identical(
         tolerances.get(record.cell("temperature_sensor"), :temperature),
-        some(result.tolerance.temperature),
+        some(result.ratings.temperature),
       )
       and identical(
         tolerances.get(record.cell("humidity_sensor"), :humidity),
-        some(result.tolerance.humidity),
+        some(result.ratings.humidity),
       )
       and identical(
         tolerances.get(record.cell("pressure_sensor"), :pressure),
-        some(result.tolerance.pressure),
+        some(result.ratings.pressure),
       )
   }
 
@@ -60,13 +60,13 @@ fn Setup.parse(record: Record, tolerances: Tolerances) -> Setup {
   word = record.text("pressure_kind")
   pressure_kind = PressureKind.from_name(word)
     else fail Fault { field: "pressure_kind", problem: :not_a_pressure_kind(word) }
-  tolerance = Air {
+  ratings = Air {
     temperature: tolerances.of_sensor(record, "temperature_sensor", :temperature),
     humidity: tolerances.of_sensor(record, "humidity_sensor", :humidity),
     pressure: tolerances.of_sensor(record, "pressure_sensor", :pressure),
   }
 
-  Setup { height, pressure_kind, tolerance }
+  Setup { height, pressure_kind, ratings }
 }
 
 // Each station's setups, by the time that they start.

@@ -28,7 +28,11 @@ test "a setup is in force from its own time, for its own station" {
   expect stations.setup_at("hill", (each(new_year, 253_402_300_799), 0)) == Setup {
     height: 120.5,
     pressure_kind: :sea_level,
-    tolerance: Air { temperature: 0.5, humidity: 3.0, pressure: 1.0 },
+    ratings: Air {
+      temperature: Rating { tolerance: 0.5 },
+      humidity: Rating { tolerance: 3.0 },
+      pressure: Rating { tolerance: 1.0 },
+    },
   }
 
   expect stations.has("hill") and stations.setup_at("hill", (new_year - 1, 999_999_999)) is none

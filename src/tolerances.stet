@@ -1,17 +1,26 @@
 // The stated tolerance of each sensor model. One model may measure several quantities.
 import ./fields { BadLine, Fault, Header, Record, is_text }
+import ./saturation { Phase }
 
 pub type Quantity = temperature | humidity | pressure
 
 const columns: [Str] = ["model", "quantity", "tolerance"]
+const optional_columns: [Str] = ["relative_to"]
 
 // A model, and what it measures.
 type Sensor = (Text, Quantity)
 
-pub type Tolerances { by_sensor: Map<Sensor, F64> }
+// What a line says of its sensor. The two stay together, so a reading can't take them from
+// different sensors.
+pub data Rating {
+  tolerance: F64,             // In °C, percentage points or hPa.
+  relative_to: Phase = :ice,  // What a humidity is reported against below freezing.
+}
 
-// In °C, percentage points or hPa. It's none if the model doesn't list this quantity.
-pub fn Tolerances.get(self, model: Str, quantity: Quantity) -> F64? {
+pub type Tolerances { by_sensor: Map<Sensor, Rating> }
+
+// It's none if the model doesn't list this quantity.
+pub fn Tolerances.get(self, model: Str, quantity: Quantity) -> Rating? {
   claim every sensor: Sensor {
     if sensor.0 == model and sensor.1 == quantity { identical(result, @by_sensor.get(sensor)) }
   }
@@ -23,14 +32,20 @@ pub spec fn is_listed(model: Str, quantity: Quantity, tolerances: Tolerances) ->
   is_text(model) and tolerances.get(model, quantity) is not none
 }
 
-// The tolerance of the model that a line names in this field.
-pub fn Tolerances.of_sensor(self, record: Record, field: Str, quantity: Quantity) -> F64 {
+// The rating of the model that a line names in this field.
+pub fn Tolerances.of_sensor(self, record: Record, field: Str, quantity: Quantity) -> Rating {
   model = record.text(field)
   @get(model, quantity) else fail Fault { field, problem: :unknown_model(model) }
 }
 
 spec fn is_about(record: Record, sensor: Sensor) -> Bool {
   record.cell("model") == sensor.0 and record.cell("quantity") == sensor.1.name
+}
+
+fn read_relative_to(record: Record, quantity: Quantity) -> Phase {
+  if quantity is not :humidity or not record.gives("relative_to") { return :ice }
+  word = record.cell("relative_to")
+  Phase.from_name(word) else fail Fault { field: "relative_to", problem: :not_ice_or_water(word) }
 }
 
 fn Tolerances.add(edit self, record: Record) {
@@ -41,19 +56,26 @@ fn Tolerances.add(edit self, record: Record) {
   tolerance = record.number("tolerance")
   if tolerance < 0.0 { fail Fault { field: "tolerance", problem: :negative } }
   if @get(model, quantity) is not none { fail Fault { field: "model", problem: :repeated } }
-  @by_sensor[(model, quantity)] = tolerance
+  relative_to = read_relative_to(record, quantity)
+  @by_sensor[(model, quantity)] = Rating { tolerance, relative_to }
 }
 
-// The tolerance that a line gives this sensor, if it gives one.
-spec fn stated(line: Str, header: Header, sensor: Sensor) -> F64? {
+// The rating that a line gives this sensor, if it gives one.
+spec fn stated(line: Str, header: Header, sensor: Sensor) -> Rating? {
   if not line.is_blank() and header.record(line) returns record and is_about(record, sensor) {
-    record.cell("tolerance").to_float()
+    says_water = sensor.1 is :humidity
+      and (any name in record.names { name == "relative_to" })
+      and record.cell("relative_to") == "water"
+    Rating {
+      tolerance: try record.cell("tolerance").to_float(),
+      relative_to: if says_water { :water } else { :ice },
+    }
   } else {
     none
   }
 }
 
-// Each tolerance on the lines after the header is kept as it was written, and there are no others.
+// Each rating on the lines after the header is kept as it was written, and there are no others.
 spec fn holds_just(tolerances: Tolerances, header: Header, lines: [Str]) -> Bool {
   every sensor: Sensor {
     kept = tolerances.by_sensor.get(sensor)
@@ -66,12 +88,12 @@ spec fn holds_just(tolerances: Tolerances, header: Header, lines: [Str]) -> Bool
 // One bad line fails the whole file, since any reading might depend on it.
 pub fn Tolerances.parse(text: Str) -> Tolerances {
   claim if succeeds {
-    Header.of_file(text.lines(), columns) returns header
+    Header.of_file(text.lines(), columns, optional_columns) returns header
       and holds_just(result, header, text.lines())
   }
 
   lines = text.lines()
-  header = Header.of_file(lines, columns)
+  header = Header.of_file(lines, columns, optional_columns)
   var tolerances = Tolerances { by_sensor: Map() }
   for index, line in lines {
     invariant holds_just(tolerances, header, lines[..index])
