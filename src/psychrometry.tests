@@ -4,14 +4,22 @@ fn air(temperature: F64, humidity: F64, pressure: F64 = 1013.25) -> Air<F64> {
 
 const typical = Air { temperature: 0.5, humidity: 3.0, pressure: 1.0 }
 
-fn estimates(air: Air<F64>, tolerance: Air<F64>) -> (Estimate, Estimate) {
+fn solved(air: Air<F64>, tolerance: Air<F64>, relative_to: Phase = :ice) -> Solution {
+  derive(air, humidity_basis(relative_to, air.temperature), tolerance)
+}
+
+fn estimates(
+  air: Air<F64>,
+  tolerance: Air<F64>,
+  relative_to: Phase = :ice,
+) -> (Estimate, Estimate) {
   Solution { dew_point: some(dew_point), wet_bulb: some(wet_bulb) } =
-    derive(air, tolerance) else panic("this air has both values")
+    solved(air, tolerance, relative_to) else panic("this air has both values")
   (dew_point, wet_bulb)
 }
 
-fn both(air: Air<F64>) -> (F64, F64) {
-  (dew_point, wet_bulb) = estimates(air, typical)
+fn both(air: Air<F64>, relative_to: Phase = :ice) -> (F64, F64) {
+  (dew_point, wet_bulb) = estimates(air, typical, relative_to)
   (dew_point.value, wet_bulb.value)
 }
 
@@ -33,18 +41,18 @@ test "saturated air has all three temperatures the same" {
 }
 
 test "dry air has a wet bulb but no dew point" {
-  solution = derive(air(20.0, 0.0), typical)
+  solution = solved(air(20.0, 0.0), typical)
   expect solution.dew_point is none
 
   // At 5.97 °C, saturation is 9.33 hPa, and so is 6.567e-4 × 1013.25 × 14.03.
   expect solution.wet_bulb is some(wet_bulb) and wet_bulb.value.is_near(5.97, 0.01)
 }
 
-expect derive(air(-100.0, 50.0), typical) == Solution { dew_point: none, wet_bulb: none }
+expect solved(air(-100.0, 50.0), typical) == Solution { dew_point: none, wet_bulb: none }
 
 test "a bulb that could balance as water or as ice stays liquid" {
   mild = air(5.0, 35.0)
-  expect imbalance(:wet_bulb, :ice, 0.0, mild) > 0.0
+  expect imbalance(:wet_bulb, :ice, 0.0, mild, :water) > 0.0
   expect both(mild).1 > 0.0
 }
 
@@ -118,14 +126,15 @@ type Hectopascals = Int where 1 <= it <= 2000
 
 test "each value solves its equation" (t: Hundredths, h: Permyriad, p: Hectopascals) {
   weather = air(F64(t) / 100.0, F64(h) / 100.0, F64(p))
-  solution = derive(weather, typical)
+  basis = Phase.at(weather.temperature)
+  solution = derive(weather, basis, typical)
   for (unknown, estimate) in [
     (Unknown.dew_point, solution.dew_point),
     (Unknown.wet_bulb, solution.wet_bulb),
   ] {
     found = estimate?.value else continue
-    expect imbalance(unknown, Phase.at(found - 1e-8), found - 1e-8, weather) < 0.0
-    expect imbalance(unknown, Phase.at(found + 1e-8), found + 1e-8, weather) > 0.0
+    expect imbalance(unknown, Phase.at(found - 1e-8), found - 1e-8, weather, basis) < 0.0
+    expect imbalance(unknown, Phase.at(found + 1e-8), found + 1e-8, weather, basis) > 0.0
   }
 }
 
@@ -171,7 +180,7 @@ test "a value at an end of its search is as uncertain as one beside it" {
 }
 
 test "an uncertainty is finite and above zero" (t: Hundredths, h: Permyriad, p: Hectopascals) {
-  solution = derive(air(F64(t) / 100.0, F64(h) / 100.0, each(F64(p), 1e-300, 1e308)), typical)
+  solution = solved(air(F64(t) / 100.0, F64(h) / 100.0, each(F64(p), 1e-300, 1e308)), typical)
   for estimate in [solution.dew_point, solution.wet_bulb] {
     if estimate is some(found) {
       expect found.uncertainty.is_finite() and found.uncertainty > 0.0
@@ -183,7 +192,7 @@ test "a value is left out just where the slow model puts it below the formulas' 
   for degrees in -100..=-60 {
     for humidity in [0.01, 0.3, 1.0, 20.0, 80.0, 99.0] {
       weather = air(F64(degrees), humidity)
-      solution = derive(weather, typical)
+      solution = solved(weather, typical)
       (dew_point, wet_bulb) = model(weather)
 
       // The two formulas differ a little, so right at the limit either answer will do.

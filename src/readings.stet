@@ -1,6 +1,7 @@
 // One line of the day's readings.
 import ./fields { Fault, Record, instant_in, is_text }
-import ./psychrometry { Air }
+import ./psychrometry { Air, humidity_basis }
+import ./saturation { Phase }
 import ./stations { Setup, Stations }
 import ./tolerances { Quantity, Rating, Tolerances, is_listed }
 
@@ -57,6 +58,11 @@ pub fn Reading.tolerance(self) -> Air<F64> {
     humidity: @ratings.humidity.tolerance,
     pressure: @ratings.pressure.tolerance,
   }
+}
+
+// What its humidity is a share of saturation over.
+pub fn Reading.basis(self) -> Phase {
+  humidity_basis(@ratings.humidity.relative_to, @air.temperature)
 }
 
 // Checks the station and the time, and then finds their setup if the run has stations.

@@ -1,6 +1,6 @@
 // The output row for one reading: its flags, and its derived values as they're printed.
 import csv
-import ./psychrometry { Air, Estimate, is_too_dry }
+import ./psychrometry { Air, Estimate, is_above_ice_saturation, is_too_dry }
 import ./readings { Reading }
 import ./rounding { Celsius, as_read, round_under }
 import ./saturation { coldest, hottest }
@@ -12,6 +12,7 @@ pub type Flag =
   | pressure_out_of_range
   | unusual_pressure
   | unusual_for_height
+  | above_ice_saturation
   | dew_point_below_range
   | wet_bulb_below_range
   | uncertainty_too_large
@@ -122,8 +123,10 @@ pub fn Row.of(reading: Reading) -> Row {
     == (is_in_range
       and reading.setup is some(setup)
       and not (870.0 <= at_sea_level(reading.air.pressure, setup) <= 1090.0))
-  claim result.flags.has(:dew_point_below_range) == (is_in_range and result.dew_point is none)
-  claim result.flags.has(:wet_bulb_below_range) == (is_in_range and result.wet_bulb is none)
+  spec is_solvable = is_in_range and not is_above_ice_saturation(air, reading.basis())
+  claim result.flags.has(:above_ice_saturation) == (is_in_range and not is_solvable)
+  claim result.flags.has(:dew_point_below_range) == (is_solvable and result.dew_point is none)
+  claim result.flags.has(:wet_bulb_below_range) == (is_solvable and result.wet_bulb is none)
 
   // A row has a station pressure exactly when its reading has a setup.
   claim match reading.setup {
@@ -138,14 +141,14 @@ pub fn Row.of(reading: Reading) -> Row {
       }
   }
 
-  // Air that's in range gets both values, unless it's too dry to have a dew point.
-  claim if is_in_range and not is_too_dry(air) {
+  // Air that can be solved for gets both values, unless it's too dry to have a dew point.
+  claim if is_solvable and not is_too_dry(air, reading.basis()) {
     result.dew_point is not none and result.wet_bulb is not none
   }
 
-  // The values are the ones solved for this reading's own air and tolerances.
-  claim if is_in_range {
-    solution = psychrometry.derive(air, reading.tolerance())
+  // The values are the ones solved for this reading's own air and sensors.
+  claim if is_solvable {
+    solution = psychrometry.derive(air, reading.basis(), reading.tolerance())
     stands_for(result.dew_point, solution.dew_point)
       and stands_for(result.wet_bulb, solution.wet_bulb)
       and identical(result.dew_point, rounded(solution.dew_point, air))
@@ -160,9 +163,16 @@ pub fn Row.of(reading: Reading) -> Row {
     return Row { observed: reading.observed, station_pressure: reading.setup.map(_ => ""), flags }
   }
 
-  solution = psychrometry.derive(station_air, reading.tolerance())
   if not is_usual_pressure(station_air.pressure) { flags.push(:unusual_pressure) }
   if not is_usual_for_height(reading) { flags.push(:unusual_for_height) }
+  station_pressure = station_pressure_cell(reading)
+  basis = reading.basis()
+  if is_above_ice_saturation(station_air, basis) {
+    flags.push(:above_ice_saturation)
+    return Row { observed: reading.observed, station_pressure, flags }
+  }
+
+  solution = psychrometry.derive(station_air, basis, reading.tolerance())
   if solution.dew_point is none { flags.push(:dew_point_below_range) }
   if solution.wet_bulb is none { flags.push(:wet_bulb_below_range) }
   if (solution.dew_point, solution.wet_bulb) is (some(dew_point), some(wet_bulb)) {
@@ -175,7 +185,6 @@ pub fn Row.of(reading: Reading) -> Row {
     flags.push(:uncertainty_too_large)
   }
 
-  station_pressure = station_pressure_cell(reading)
   Row { observed: reading.observed, station_pressure, dew_point, wet_bulb, flags }
 }
 
