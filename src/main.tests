@@ -644,16 +644,16 @@ fn SentReading.observed(self, pressure: F64) -> Text {
 }
 
 const lettered_tolerances = """
-  model,quantity,tolerance
-  a,temperature,0.2
-  b,temperature,0.5
-  c,temperature,1
-  a,humidity,1
-  b,humidity,3
-  c,humidity,5
-  a,pressure,1
-  b,pressure,100
-  c,pressure,300
+  model,quantity,tolerance,relative_to
+  a,temperature,0.2,water
+  b,temperature,0.5,
+  c,temperature,1,
+  a,humidity,1,
+  b,humidity,3,water
+  c,humidity,5,ice
+  a,pressure,1,
+  b,pressure,100,ice
+  c,pressure,300,water
   """
 
 // Works out a row by the ticket's words. Its values come from a run without the option.
@@ -891,5 +891,26 @@ test "air that's above saturation over ice gets a flag, and no values" with scen
     """
   with_tool(() => {
     expect run_with_tolerances(water_tolerances, lines) == printing(rows)
+  })
+}
+
+test "the column changes only the rows below freezing whose humidity sensor says water" (
+  readings: List<(SentReading, [Model; 3])>,
+) with scenarios {
+  var lines = ""
+  for (reading, models) in readings {
+    lines += "{reading.observed(reading.pressure())},{models.map(model => model.name).join(",")}\n"
+  }
+
+  without_column = lettered_tolerances.lines().map(line => line.cut_last(',').0).join("\n")
+  with_tool(() => {
+    before = run_with_tolerances(without_column, lines).stdout
+    after = run_with_tolerances(lettered_tolerances, lines).stdout
+    expect before.lines().size == readings.size + 1 and after.lines().size == readings.size + 1
+    for index, (reading, models) in readings {
+      if reading.temperature >= 0 or models[1] is not :b {
+        expect after.lines()[index + 1] == before.lines()[index + 1]
+      }
+    }
   })
 }

@@ -66,9 +66,9 @@ test "any pressure gives an answer" {
 }
 
 // A slow model, with another author's saturation formulas (Murphy and Koop, 2005).
-fn model_saturation(celsius: F64) -> F64 {
+fn model_saturation(celsius: F64, is_over_water: Bool = false) -> F64 {
   k = celsius + 273.15
-  logarithm = if celsius < 0.0 {
+  logarithm = if celsius < 0.0 and not is_over_water {
     9.550426 - 5723.265 / k + 3.53068 * k.ln() - 0.00728332 * k
   } else {
     54.842763
@@ -95,8 +95,12 @@ fn cool_until(start: F64, has_arrived: fn(F64) -> Bool) -> F64 {
   temperature
 }
 
-fn model(air: Air<F64>) -> (F64, F64) {
-  vapor = model_saturation(air.temperature) * air.humidity / 100.0
+fn model_vapor(air: Air<F64>, relative_to: Phase) -> F64 {
+  model_saturation(air.temperature, relative_to is :water) * air.humidity / 100.0
+}
+
+fn model(air: Air<F64>, relative_to: Phase = :ice) -> (F64, F64) {
+  vapor = model_vapor(air, relative_to)
   dew_point = cool_until(air.temperature, t => model_saturation(t) <= vapor)
   wet_bulb = cool_until(air.temperature, t => {
     coefficient = if t < 0.0 { 0.000575 } else { 0.000653 * (1.0 + 0.000944 * t) }
@@ -120,13 +124,39 @@ test "the values match a slow model, in all weather" {
   }
 }
 
+// The two authors' formulas for supercooled water part ways in deep cold, by 2 percent at -50 °C.
+test "against water, the values and the air that has none match the slow model" {
+  for half_degrees in -60..0 {
+    for humidity in [1.0, 5.0, 20.0, 35.0, 50.0, 70.0, 80.0, 90.0, 95.0, 99.0, 100.0] {
+      weather = air(F64(half_degrees) / 2.0, humidity, 842.6)
+      excess = model_vapor(weather, :water) / model_saturation(weather.temperature) - 1.0
+      if excess.abs() > 0.003 {
+        expect is_above_ice_saturation(weather, :water) == (excess > 0.0)
+      }
+
+      if is_above_ice_saturation(weather, :water) { continue }
+
+      (dew_point, wet_bulb) = both(weather, :water)
+      (model_dew_point, model_wet_bulb) = model(weather, :water)
+      expect dew_point.is_near(model_dew_point, 0.03)
+      expect wet_bulb.is_near(model_wet_bulb, 0.02)
+    }
+  }
+}
+
 type Hundredths = Int where -10_000 <= it <= 10_000
 type Permyriad = Int where 0 <= it <= 10_000
 type Hectopascals = Int where 1 <= it <= 2000
 
 test "each value solves its equation" (t: Hundredths, h: Permyriad, p: Hectopascals) {
   weather = air(F64(t) / 100.0, F64(h) / 100.0, F64(p))
-  basis = Phase.at(weather.temperature)
+  basis = humidity_basis(each(Phase.all), weather.temperature)
+  if is_above_ice_saturation(weather, basis) {
+    // Neither equation has an answer at or below the air's temperature.
+    expect imbalance(each(Unknown.all), :ice, weather.temperature, weather, basis) < 0.0
+    return
+  }
+
   solution = derive(weather, basis, typical)
   for (unknown, estimate) in [
     (Unknown.dew_point, solution.dew_point),
@@ -147,24 +177,34 @@ fn nudged(weather: Air<F64>, nudge: Air<F64>, step: F64) -> Air<F64> {
 }
 
 // How far both values move for each unit of `nudge`, found by solving again.
-fn slopes(weather: Air<F64>, nudge: Air<F64>) -> (F64, F64) {
+fn slopes(weather: Air<F64>, nudge: Air<F64>, relative_to: Phase) -> (F64, F64) {
   step = 1e-3
-  before = both(nudged(weather, nudge, -step))
-  after = both(nudged(weather, nudge, step))
+  before = both(nudged(weather, nudge, -step), relative_to)
+  after = both(nudged(weather, nudge, step), relative_to)
   ((after.0 - before.0) / (2.0 * step), (after.1 - before.1) / (2.0 * step))
+}
+
+const trial_tolerances = [typical, air(0.3, 0.0, 0.0), air(0.0, 2.0, 0.0), air(0.0, 0.0, 12.0)]
+
+fn expect_combined_effects(weather: Air<F64>, tolerance: Air<F64>, relative_to: Phase) {
+  effects = [
+    slopes(weather, air(tolerance.temperature, 0.0, 0.0), relative_to),
+    slopes(weather, air(0.0, tolerance.humidity, 0.0), relative_to),
+    slopes(weather, air(0.0, 0.0, tolerance.pressure), relative_to),
+  ]
+  (dew_point, wet_bulb) = estimates(weather, tolerance, relative_to)
+  expect dew_point.uncertainty.is_near(effects.sum(effect => effect.0.powi(2)).sqrt(), 1e-5)
+  expect wet_bulb.uncertainty.is_near(effects.sum(effect => effect.1.powi(2)).sqrt(), 1e-5)
 }
 
 test "an uncertainty combines what each sensor's tolerance would do by itself" {
   weather = air(each(-40.0, -5.0, 2.0, 15.0, 45.0), each(5.0, 40.0, 97.0), each(600.0, 1013.25))
-  tolerance = each(typical, air(0.3, 0.0, 0.0), air(0.0, 2.0, 0.0), air(0.0, 0.0, 12.0))
-  effects = [
-    slopes(weather, air(tolerance.temperature, 0.0, 0.0)),
-    slopes(weather, air(0.0, tolerance.humidity, 0.0)),
-    slopes(weather, air(0.0, 0.0, tolerance.pressure)),
-  ]
-  (dew_point, wet_bulb) = estimates(weather, tolerance)
-  expect dew_point.uncertainty.is_near(effects.sum(effect => effect.0.powi(2)).sqrt(), 1e-5)
-  expect wet_bulb.uncertainty.is_near(effects.sum(effect => effect.1.powi(2)).sqrt(), 1e-5)
+  expect_combined_effects(weather, each(trial_tolerances), :ice)
+}
+
+test "against water, it goes by the slopes of the numbers as they were written" {
+  weather = air(each(-40.0, -5.0, -0.1, 2.0), each(5.0, 40.0, 67.0), each(600.0, 1013.25))
+  expect_combined_effects(weather, each(trial_tolerances), :water)
 }
 
 test "a value at an end of its search is as uncertain as one beside it" {

@@ -1,12 +1,13 @@
+import ./saturation { Phase }
 import ./stations { PressureKind, Setup }
 import ./tolerances { Rating }
 
 const typical = Air { temperature: 0.5, humidity: 3.0, pressure: 1.0 }
 
-fn rated(tolerance: Air<F64>) -> Air<Rating> {
+fn rated(tolerance: Air<F64>, relative_to: Phase = :ice) -> Air<Rating> {
   Air {
     temperature: Rating { tolerance: tolerance.temperature },
-    humidity: Rating { tolerance: tolerance.humidity },
+    humidity: Rating { tolerance: tolerance.humidity, relative_to },
     pressure: Rating { tolerance: tolerance.pressure },
   }
 }
@@ -17,11 +18,12 @@ fn row(
   pressure: F64 = 1013.25,
   station: Str = "hill",
   tolerance: Air<F64> = typical,
+  relative_to: Phase = :ice,
 ) -> Row {
   Row.of(Reading {
     observed: [copy station],
     air: Air { temperature, humidity, pressure },
-    ratings: rated(tolerance),
+    ratings: rated(tolerance, relative_to),
   })
 }
 
@@ -75,7 +77,10 @@ test "the most extreme air and tolerances give a row" {
       for pressure in sizes {
         for size in sizes {
           tolerance = Air { temperature: size, humidity: size, pressure: size }
-          expect has_only_numbers(row(temperature, humidity, pressure, tolerance: tolerance).line())
+          for relative_to in Phase.all {
+            extreme = row(temperature, humidity, pressure, "hill", tolerance, relative_to)
+            expect has_only_numbers(extreme.line())
+          }
         }
       }
     }
@@ -98,6 +103,23 @@ test "ordinary air gets both values, and no flag" (t: Hundredths, h: Permyriad, 
 
 test "so does the driest ordinary air, at every temperature" {
   for hundredths in -7000..=10_000 { expect is_complete(row(F64(hundredths) / 100.0, 1.0)) }
+}
+
+test "against water, values rise to the air's temperature before they're left out" {
+  for tenths in -700..0 {
+    temperature = F64(tenths) / 10.0
+    limit =
+      100.0 * saturation.pressure(:ice, temperature) / saturation.pressure(:water, temperature)
+    expect is_complete(row(temperature, 1.0, relative_to: :water))
+
+    under = row(temperature, limit - 1e-9, relative_to: :water)
+    expect is_complete(under)
+    expect under.dew_point?.value == Celsius.units(10 * tenths)
+    for humidity in [limit + 1e-9, 100.0] {
+      expect row(temperature, humidity, relative_to: :water).line()
+        == "hill,,,,,above_ice_saturation"
+    }
+  }
 }
 
 fn row_at(height: F64, pressure_kind: PressureKind, written: Str, humidity: F64 = 15.0) -> Row {

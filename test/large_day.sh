@@ -1,6 +1,7 @@
 #!/bin/sh
 # Runs a day of readings from 20,000 stations through $PROGRAM, and checks the rules on what it
 # prints. The readings cover the formulas' whole range, and crowd around freezing and saturation.
+# They're run once against ice, and once against water.
 set -eu
 
 printf 'model,quantity,tolerance\nS,temperature,0.5\nS,humidity,3\nS,pressure,1\n' > sensors
@@ -30,3 +31,34 @@ awk -F, '
   ($6 != "" && !($7 > 0)) || ($8 != "" && !($9 > 0)) { refuse("no uncertainty") }
   END { if (!failed && NR != 480001) { print "expected 480001 lines, but got " NR; exit 1 } }
 ' out
+
+cat > sensors <<'END'
+model,quantity,tolerance,relative_to
+S,temperature,0.5,
+S,humidity,3,water
+S,pressure,1,
+END
+
+"$PROGRAM" --tolerances sensors day > water
+
+# Each row against water is followed by the same row against ice.
+paste -d, water out | awk -F, '
+  function refuse(why) { print why ": " $0; failed = 1; exit 1 }
+  NR == 1 { next }
+  $1 != $11 { refuse("out of order") }
+  $3 >= 0 { for (i = 1; i <= 10; i++) if ($i != $(i + 10)) refuse("changed, though not freezing") }
+  ($6 == "" || $8 == "") != ($10 != "") { refuse("the flags and the empty cells disagree") }
+  $10 == "above_ice_saturation" {
+    if ($6 $7 $8 $9 != "") refuse("a value above saturation")
+
+    # The curves meet at 0.01 °C, and part by less than 1 percent for each degree below that.
+    if ($4 < 100 + ($3 - 0.01)) refuse("too dry to be above saturation")
+    next
+  }
+  $3 < -0.01 && $4 > 99.995 { refuse("saturated over water, with no flag") }
+  $16 != "" && !($6 != "" && $6 >= $16) { refuse("the frost point is lower than against ice") }
+  $6 != "" && !($8 != "" && $6 <= $8) { refuse("the wet bulb is below the dew point") }
+  $8 != "" && $8 > $3 { refuse("the wet bulb is above the air temperature") }
+  ($6 != "" && !($7 > 0)) || ($8 != "" && !($9 > 0)) { refuse("no uncertainty") }
+  END { if (!failed && NR != 480001) { print "expected 480001 lines, but got " NR; exit 1 } }
+'

@@ -4,13 +4,13 @@
 set -eu
 
 cat > sensors <<'END'
-model,quantity,tolerance
-A,temperature,0.5
-A,humidity,3
-A,pressure,1
-B,temperature,0.2
-B,humidity,1
-B,pressure,2
+model,quantity,tolerance,relative_to
+A,temperature,0.5,
+A,humidity,3,
+A,pressure,1,
+B,temperature,0.2,
+B,humidity,1,water
+B,pressure,2,
 END
 
 awk '
