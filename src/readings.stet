@@ -53,6 +53,10 @@ pub fn Reading.station_air(self) -> Air<F64> {
 }
 
 pub fn Reading.tolerance(self) -> Air<F64> {
+  claim identical(result.temperature, @ratings.temperature.tolerance)
+    and identical(result.humidity, @ratings.humidity.tolerance)
+    and identical(result.pressure, @ratings.pressure.tolerance)
+
   Air {
     temperature: @ratings.temperature.tolerance,
     humidity: @ratings.humidity.tolerance,
@@ -62,6 +66,9 @@ pub fn Reading.tolerance(self) -> Air<F64> {
 
 // What its humidity is a share of saturation over.
 pub fn Reading.basis(self) -> Phase {
+  // Only its humidity sensor has a say, and only below freezing.
+  claim (result is :ice) == (@air.temperature < 0.0 and @ratings.humidity.relative_to is not :water)
+
   humidity_basis(@ratings.humidity.relative_to, @air.temperature)
 }
 

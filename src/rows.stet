@@ -141,6 +141,19 @@ pub fn Row.of(reading: Reading) -> Row {
       }
   }
 
+  // Only a sensor that says water, below freezing, can cost a row its values this way.
+  claim if result.flags.has(:above_ice_saturation) {
+    air.temperature < 0.0 and reading.ratings.humidity.relative_to is :water
+  }
+
+  // No value is ever held down to the air's temperature to hide that there's too much vapor.
+  claim if air.temperature < 0.0 and reading.ratings.humidity.relative_to is :water {
+    vapor = air.humidity / 100.0 * saturation.pressure(:water, air.temperature)
+    is_too_damp = vapor > saturation.pressure(:ice, air.temperature)
+    result.flags.has(:above_ice_saturation) == (is_in_range and is_too_damp)
+      and if is_too_damp { result.dew_point is none and result.wet_bulb is none }
+  }
+
   // Air that can be solved for gets both values, unless it's too dry to have a dew point.
   claim if is_solvable and not is_too_dry(air, reading.basis()) {
     result.dew_point is not none and result.wet_bulb is not none
@@ -195,6 +208,19 @@ pub proof fn values_are_as_without_stations(reading: Reading, plain: Reading) {
 
   claim if Row.of(reading) returns row and Row.of(plain) returns plain_row {
     identical(row.dew_point, plain_row.dew_point) and identical(row.wet_bulb, plain_row.wet_bulb)
+  }
+}
+
+// `plain` is the same reading, as it would be if the tolerances had no `relative_to`.
+pub proof fn only_water_below_freezing_changes_a_row(reading: Reading, plain: Reading) {
+  require reading.observed.size == readings.observed_columns.size
+  require identical(plain, Reading { ..reading, ratings: plain.ratings })
+  require identical(plain.tolerance(), reading.tolerance())
+  require plain.ratings.humidity.relative_to is :ice
+  require reading.air.temperature >= 0.0 or reading.ratings.humidity.relative_to is not :water
+
+  claim if Row.of(reading) returns row and Row.of(plain) returns plain_row {
+    identical(row, plain_row)
   }
 }
 

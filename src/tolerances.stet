@@ -42,7 +42,20 @@ spec fn is_about(record: Record, sensor: Sensor) -> Bool {
   record.cell("model") == sensor.0 and record.cell("quantity") == sensor.1.name
 }
 
+spec fn says_water(record: Record, quantity: Quantity) -> Bool {
+  quantity is :humidity and record.gives("relative_to") and record.cell("relative_to") == "water"
+}
+
 fn read_relative_to(record: Record, quantity: Quantity) -> Phase {
+  claim if succeeds { (result is :water) == says_water(record, quantity) }
+
+  // No other word is ever taken for either, and no other quantity's line is refused.
+  claim fails
+    == (quantity is :humidity
+      and record.gives("relative_to")
+      and record.cell("relative_to") != "ice"
+      and record.cell("relative_to") != "water")
+
   if quantity is not :humidity or not record.gives("relative_to") { return :ice }
   word = record.cell("relative_to")
   Phase.from_name(word) else fail Fault { field: "relative_to", problem: :not_ice_or_water(word) }
@@ -63,12 +76,9 @@ fn Tolerances.add(edit self, record: Record) {
 // The rating that a line gives this sensor, if it gives one.
 spec fn stated(line: Str, header: Header, sensor: Sensor) -> Rating? {
   if not line.is_blank() and header.record(line) returns record and is_about(record, sensor) {
-    says_water = sensor.1 is :humidity
-      and (any name in record.names { name == "relative_to" })
-      and record.cell("relative_to") == "water"
     Rating {
       tolerance: try record.cell("tolerance").to_float(),
-      relative_to: if says_water { :water } else { :ice },
+      relative_to: if says_water(record, sensor.1) { :water } else { :ice },
     }
   } else {
     none
