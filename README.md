@@ -17,7 +17,7 @@ With no file of readings, it reads standard input. It exits with 0 if it rejecte
 ## The files
 Both are CSV with a header. Their columns may be in any order, and other columns are ignored, though they must be well-formed CSV too.
 
-- **Tolerances** have `model`, `quantity` (`temperature`, `humidity` or `pressure`) and `tolerance` (± °C, percentage points or hPa).
+- **Tolerances** have `model`, `quantity` (`temperature`, `humidity` or `pressure`) and `tolerance` (± °C, percentage points or hPa). They may also have `relative_to`, described below.
 - **Readings** have `station`, `time` (RFC 3339), `temperature_c`, `humidity_pct`, `pressure_hpa` (at the station, not reduced to sea level), and each sensor's model in `temperature_sensor`, `humidity_sensor` and `pressure_sensor`. A list of stations, described below, can stand in for the last three, and allows pressures at sea level.
 
 A row's flags are separated by spaces.
@@ -29,8 +29,24 @@ A row's flags are separated by spaces.
 | `pressure_out_of_range` | it's 0 or less, or the station pressure overflows | both values |
 | `unusual_pressure` | it's outside 300 to 1,100 hPa, so perhaps in another unit | nothing |
 | `unusual_for_height` | with a list of stations, the pressure at sea level is outside 870 to 1,090 hPa | nothing |
+| `above_ice_saturation` | below freezing, a humidity against water is more vapor than saturates the air over ice | both values |
 | `dew_point_below_range`, `wet_bulb_below_range` | the value is below -100 °C, as the dew point is at 0 percent | that value |
 | `uncertainty_too_large` | an absurd tolerance, such as 1e308, overflows an uncertainty | that uncertainty |
+
+## Sensors that report against water
+Below freezing, a humidity is taken as relative to ice. For a model that reports it relative to water all year, say so in the tolerances' optional column `relative_to`.
+
+    model,quantity,tolerance,relative_to
+    DHT22,humidity,2,
+    SHT31,temperature,0.3,
+    SHT31,humidity,2,water
+
+At -10 °C and 70 percent, the SHT31 then gives a frost point of -12.89, where the DHT22 gives -13.96.
+
+- **The cell.** On a `humidity` line it's exactly `ice`, `water` or blank. Blank means `ice`, and so does a file without the column. Anything else stops the run with 2, and so does a header that has the column twice. On other lines the cell is ignored.
+- **The sensor.** A reading goes by the humidity sensor whose tolerance it takes, with or without a list of stations. At or above 0 °C, the column changes nothing.
+- **The values.** With `water`, the vapor pressure is the humidity's share of saturation over water. The values are still the frost point and an ice bulb. `humidity_pct`, its range and its tolerance all go by the number as it was written.
+- **Damp air gets no values.** Above about 95 percent at -5 °C, 91 at -10 °C or 82 at -20 °C, the air is past saturation over ice, as it often is in freezing fog. Its frost point and ice bulb would be above the air temperature, which a row never shows, so it gets `above_ice_saturation` in their place.
 
 ## A list of stations
 With `-s` or `--stations`, the readings needn't name their sensors, and their pressure may be reduced to sea level.
@@ -76,11 +92,10 @@ A bad first header stops the run with 2.
 - **Not every header is recognized.** One with fewer than two of the names isn't, and nor is one that isn't well-formed CSV. It's rejected as a bad reading, and the lines under it are read by the header before it, which can give wrong rows with no flag. A header whose other columns are named like a time, numbers and sensor models could even be a usable reading, and then it gets a row and no rejection.
 - **Each joined file must end with a line ending.** Otherwise its last line runs into the next file's header, and that reading is lost. The line usually becomes a bad header, so the next file is rejected too. If it still has all the names that it needs, it gets no rejection itself, though the lines under it have too few cells. If the header began with a quote, the line may not be well-formed CSV, and then it isn't recognized.
 - **A last line with no line ending is trusted,** so a file that was cut short can go unnoticed. If its last column is a number, a humidity of 85 can be read as 8, with exit code 0.
-- **Humidity below freezing is taken against ice.** For a sensor that reports it against water, the dew point comes out too low, by about 1.1 °C when the air is at -10 °C.
 - **An uncertainty uses the slopes at the reading.** It leaves out the wet bulb's jump at freezing, and it's rough in very dry air.
 
 ## The method
-Saturation pressure follows Sonntag (1990), over ice below 0 °C and over water from there up. So below freezing the dew point is the frost point, the bulb is an ice bulb, and humidity is taken as relative to ice. The wet bulb follows the WMO's equation for a ventilated psychrometer. Newton's method solves for both.
+Saturation pressure follows Sonntag (1990), over ice below 0 °C and over water from there up. So below freezing the dew point is the frost point, the bulb is an ice bulb, and humidity is taken as relative to ice. For a sensor that says `water`, it's taken by the formula over water at every temperature. The wet bulb follows the WMO's equation for a ventilated psychrometer. Newton's method solves for both.
 
 An uncertainty is the root sum of squares of each sensor's tolerance times the value's slope with respect to that sensor.
 
@@ -97,17 +112,20 @@ An uncertainty is the root sum of squares of each sensor's tolerance times the v
 - A reading's temperature, humidity and pressure are the numbers written under those columns. If one is empty or isn't a number, the line is rejected, so none becomes a zero or is clipped.
 - A reading always has a station, which is more than spaces.
 - Its three tolerances are the ones that the tolerances file lists for its own three sensors. With a list of stations, each is for the model on its line if there is one, and otherwise for its setup's.
+- Its humidity is taken against ice exactly when it's below 0 °C and that same humidity sensor's line doesn't say `water`. No other sensor has a say.
+- A reading at or above 0 °C, or whose humidity sensor doesn't say `water`, gets just the row that it would get if that sensor said `ice`.
 
 **Stations**
 - A setup has the height, the kind of pressure and the sensors that its line gives, and its height is in range.
 - A reading takes its own station's latest setup that isn't after its time, whatever the order of the lines. If there's none, it's rejected.
-- Its station pressure is the written one, times the factor for `sea_level`. Its values and uncertainties are just those of a reading with no setup that has that pressure and the same temperature, humidity and tolerances.
+- Its station pressure is the written one, times the factor for `sea_level`. Its values and uncertainties are just those of a reading with no setup that has that pressure and the same temperature, humidity and sensors.
 - `station_pressure_hpa` and `unusual_for_height` are as described above. Without the option, no reading has a setup, and no row has either.
 
 **Rows**
-- A row reads back as one CSV record, with each cell under its own column. It repeats what its line observed, and has the values solved for that line's air, at its station pressure, and its tolerances, to about a hundredth.
+- A row reads back as one CSV record, with each cell under its own column. It repeats what its line observed, and has the values solved for that line's air, at its station pressure, and its sensors, to about a hundredth.
 - The three `_out_of_range` flags and `unusual_pressure` are raised exactly when the table says, except that a row with one of the three doesn't get `unusual_pressure`. Nothing is derived for such a row.
-- Any other row has both values, unless its air holds less vapor than saturates it at -100 °C. No value or uncertainty is left out without a flag. An uncertainty that overflows is left out, and every other one is printed.
+- Any other row gets `above_ice_saturation` exactly when it's below 0 °C, its humidity sensor says `water`, and its vapor pressure is above saturation over ice. Then it has neither value.
+- Every remaining row has both values, unless its air holds less vapor than saturates it at -100 °C. No value or uncertainty is left out without a flag. An uncertainty that overflows is left out, and every other one is printed.
 - After rounding, the dew point is never above the wet bulb, and neither is above the air temperature.
 
 **Where the proofs stop**
@@ -117,9 +135,9 @@ An uncertainty is the root sum of squares of each sensor's tolerance times the v
 - The prover can't follow `exp`, `ln` or powers, so nothing is proved about what the formulas give.
 
 ## What's only tested
-- That the values are right, and that they switch to ice at freezing. They're compared with published tables and with a slow model that uses other formulas.
+- That the values are right, and that they switch to ice at freezing. They're compared with published tables and with a slow model that uses other formulas. Against water, that comparison goes down to -30 °C. The two formulas for supercooled water part ways in deeper cold, by 2 percent at -50 °C.
 - That the uncertainties weigh each tolerance rightly. They're compared with solving again for nudged inputs, and in whole runs with several sensor models.
-- That air from -70 °C and 1 percent up has enough vapor for both values, and that a value which is left out really is below -100 °C.
+- That air from -70 °C and 1 percent up has enough vapor for both values, that a value which is flagged as below range really is below -100 °C, and that `above_ice_saturation` starts just where the frost point passes the air temperature.
 - That a value is rounded to the nearest hundredth where it can be.
 - Which column is named for broken CSV or extra cells, and the reason that a rejection gives.
 - That a file's text gives the same lines and header when it's joined as when it's alone, whatever its line endings and byte-order marks. Drawn files are run both ways.
