@@ -103,27 +103,28 @@ An uncertainty is the root sum of squares of each sensor's tolerance times the v
 **Lines**
 - After its header, the output is one row for each accepted line, in the input's order, and nothing else.
 - A line that isn't blank is accepted exactly when the nearest header above it is good, and the line is well-formed CSV, has a cell for each of that header's columns, and has no bad field.
-- Any other line that isn't blank is a header exactly when it's well-formed CSV with two or more of the names. It's a good one exactly when it has each of the eight once, though with a list of stations it may lack the sensors.
+- Any other line that isn't blank is a header exactly when it's well-formed CSV with two or more of the eight columns' names. It's a good one exactly when it has each of the eight once, though with a list of stations it may lack the sensors.
 - The lines under a good header get just what they'd get if the input began there, apart from their numbers.
-- Every line that isn't blank, accepted or a good header gets one rejection, which starts with its number in the input. For a bad header and the lines under it, that names the first column that it needs and lacks, or repeats. Otherwise a bad field is named, and so is the first missing column of a line that's cut short.
+- Apart from blank lines and good headers, every line that isn't accepted gets one rejection, which starts with its number in the input.
+- The rejection names a bad field of the line, or the first missing column if the line has too few cells. For a bad header and the lines under it, it names the first of the eight columns that the header repeats, or needs and lacks.
 - If a run gets as far as printing its header, the exit code is 3 if standard output couldn't be written, or else 1 if a line was rejected, or else 0.
 
 **Readings**
 - A reading's temperature, humidity and pressure are the numbers written under those columns. If one is empty or isn't a number, the line is rejected, so none becomes a zero or is clipped.
 - A reading always has a station, which is more than spaces.
 - Its three tolerances are the ones that the tolerances file lists for its own three sensors. With a list of stations, each is for the model on its line if there is one, and otherwise for its setup's.
-- Its humidity is taken against ice exactly when it's below 0 °C and that same humidity sensor's line doesn't say `water`. No other sensor has a say.
+- The solver, which works out a row's values, is told to take the humidity against ice exactly when the air is below 0 °C and the reading's own humidity sensor doesn't say `water`. No other sensor has a say.
 - A reading at or above 0 °C, or whose humidity sensor doesn't say `water`, gets just the row that it would get if that sensor said `ice`.
 
 **Stations**
 - A setup has the height, the kind of pressure and the sensors that its line gives, and its height is in range.
 - A reading takes its own station's latest setup that isn't after its time, whatever the order of the lines. If there's none, it's rejected.
 - Its station pressure is the written one, times the factor for `sea_level`. Its values and uncertainties are just those of a reading with no setup that has that pressure and the same temperature, humidity and sensors.
-- `station_pressure_hpa` and `unusual_for_height` are as described above. Without the option, no reading has a setup, and no row has either.
+- `station_pressure_hpa` and `unusual_for_height` are as described above. Without `--stations`, no reading has a setup, and no row has either.
 
 **Rows**
-- A row reads back as one CSV record, with each cell under its own column. It repeats what its line observed, and has the values solved for that line's air, at its station pressure, and its sensors, to about a hundredth.
-- The three `_out_of_range` flags and `unusual_pressure` are raised exactly when the table says, except that a row with one of the three doesn't get `unusual_pressure`. Nothing is derived for such a row.
+- A row reads back as one CSV record, with each cell under its own column. It repeats its line's station, time and three numbers. Its values are the solver's answers for that reading, to about a hundredth.
+- The three `_out_of_range` flags and `unusual_pressure` are raised exactly when the table says, but a row that's out of range gets no other kind of flag. Nothing is derived for such a row.
 - Any other row gets `above_ice_saturation` exactly when it's below 0 °C, its humidity sensor says `water`, and its vapor pressure is above saturation over ice. Then it has neither value.
 - Every remaining row has both values, unless its air holds less vapor than saturates it at -100 °C. No value or uncertainty is left out without a flag. An uncertainty that overflows is left out, and every other one is printed.
 - After rounding, the dew point is never above the wet bulb, and neither is above the air temperature.
@@ -131,11 +132,12 @@ An uncertainty is the root sum of squares of each sensor's tolerance times the v
 **Where the proofs stop**
 - They're about runs that don't panic, and they rely on the claims of Stet's own libraries, such as its CSV reader and writer.
 - They start from each file's text. Opening the right file and decoding its bytes are only tested.
+- A header means one that's recognized. The lines under one that isn't can still get wrong rows, as the limits say.
 - They're about numbers as 64-bit floats, so a digit past the fifteenth may be lost. That a value's printed digits read back as that value is tested, for every hundredth in range.
-- The prover can't follow `exp`, `ln` or powers, so nothing is proved about what the formulas give.
+- The solver is proved to be given the right numbers, tolerances and choice of ice or water. That it uses them rightly is only tested, as is all that the formulas give, since the prover can't follow `exp`, `ln` or powers.
 
 ## What's only tested
-- That the values are right, and that they switch to ice at freezing. They're compared with published tables and with a slow model that uses other formulas. Against water, that comparison goes down to -30 °C. The two formulas for supercooled water part ways in deeper cold, by 2 percent at -50 °C.
+- That the values are right, that they switch to ice at freezing, and that a `water` sensor's come from saturation over water. They're compared with published tables and with a slow model that uses other formulas. Against water, that comparison goes down to -30 °C. The two formulas for supercooled water part ways in deeper cold, by 2 percent at -50 °C.
 - That the uncertainties weigh each tolerance rightly. They're compared with solving again for nudged inputs, and in whole runs with several sensor models.
 - That air from -70 °C and 1 percent up has enough vapor for both values, that a value which is flagged as below range really is below -100 °C, and that `above_ice_saturation` starts just where the frost point passes the air temperature.
 - That a value is rounded to the nearest hundredth where it can be.
