@@ -914,3 +914,48 @@ test "the column changes only the rows below freezing whose humidity sensor says
     }
   })
 }
+
+test "a misspelled relative_to stops the run" with scenarios {
+  name = each("Relative_To", "relative_to\u{a0}", "Relative To")
+  line = "ridge,2027-01-06T01:00:00Z,-10.0,70,842.6,SHT31,SHT31,BMP180\n"
+  with_tool(() => {
+    expect run_with_tolerances(water_tolerances.replace("relative_to", name), line)
+      == refusal(`tolerances: line 1: "relative_to" is misspelled in the header`)
+  })
+}
+
+fn run_with_water_sensor(input: Str) -> CommandResult {
+  write_file("sensors", water_tolerances)
+  write_file("stations", network_stations.replace("BME280,BME280,BME280", "DHT22,DHT22,BMP180"))
+  run_command("-t sensors -s stations", input: input)
+}
+
+test "a misspelled sensor column stops the run, even beside the right name" with scenarios {
+  input = """
+    station,time,temperature_c,humidity_pct,pressure_hpa,humidity_sensor,humidity_sensor\u{a0}
+    ridge,2027-01-06T01:00:00Z,-10.0,70,842.6,,SHT31
+    """
+  with_tool(() => {
+    expect run_with_water_sensor(input)
+      == refusal(`readings: line 1: "humidity_sensor" is misspelled in the header`)
+  })
+}
+
+test "a later header that misspells a sensor is rejected, with the lines under it" with scenarios {
+  input = """
+    station,time,temperature_c,humidity_pct,pressure_hpa,humidity_sensor,Humidity Sensor Age
+    ridge,2027-01-06T01:00:00Z,-10.0,70,842.6,SHT31,3
+    station,time,temperature_c,humidity_pct,pressure_hpa,PRESSURE_SENSOR,Humidity Sensor
+    ridge,2027-01-06T02:00:00Z,-10.0,70,842.6,BMP180,SHT31
+    station,time,temperature_c,humidity_pct,pressure_hpa
+    ridge,2027-01-06T03:00:00Z,-10.0,70,842.6
+    """
+  rows = """
+    ridge,2027-01-06T01:00:00Z,-10.0,70,842.6,842.6,-12.89,0.54,-10.84,0.47,
+    ridge,2027-01-06T03:00:00Z,-10.0,70,842.6,842.6,-13.96,0.58,-11.11,0.47,
+    """
+  reason = `"humidity_sensor" is misspelled in the header`
+  with_tool(() => {
+    expect run_with_water_sensor(input) == giving(rows, ["3: {reason}", "4: {reason}"])
+  })
+}
