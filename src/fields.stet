@@ -3,6 +3,7 @@
 import csv
 import system { no_limit }
 import time { Timestamp }
+import ./spelling { is_misspelling }
 
 pub type Problem =
   | missing
@@ -148,6 +149,13 @@ pub fn Header.parse(line: Str, required: [Str], optional: [Str] = []) -> Header 
   claim succeeds == (is_csv(line) and has_columns(line, required, optional))
   claim if succeeds { are_cells_of(result.names, line) }
   claim if is_csv(line) and fails Fault(fault) { is_first_fault(fault, line, required, optional) }
+
+  // A column that was meant for an optional one is never ignored.
+  claim if succeeds {
+    every name in result.names {
+      every field in optional { not is_misspelling(name, field) }
+    }
+  }
 
   names = split(line, [])
   for field in required {

@@ -959,3 +959,55 @@ test "a later header that misspells a sensor is rejected, with the lines under i
     expect run_with_water_sensor(input) == giving(rows, ["3: {reason}", "4: {reason}"])
   })
 }
+
+type Space = plain | no_break | zero_width | ideographic | tab
+
+table Space.text(self) -> Str {
+  :plain       => " "
+  :no_break    => "\u{a0}"
+  :zero_width  => "\u{200b}"
+  :ideographic => "\u{3000}"
+  :tab         => "\t"
+}
+
+// A way to write a name that keeps it alike to itself.
+data Respelling { capitals: u32, before: Space?, for_underscore: Space?, after: Space? }
+
+// The name is in ASCII and lower case.
+fn Respelling.of(self, name: Str) -> Text {
+  var written = copy (@before?.text() else "")
+  for position, c in name.char_list() {
+    if c == '_' and @for_underscore is some(space) {
+      written += space.text()
+    } else {
+      written.push_char(if (@capitals >> position) % 2 == 1 { c.upper_ascii() } else { c })
+    }
+  }
+
+  written + (@after?.text() else "")
+}
+
+test "however an optional column is respelled, it's used or refused, and never ignored" (
+  respelling: Respelling,
+  is_beside_right_name: Bool,
+) with scenarios {
+  with_tool(() => {
+    for field in ["relative_to", "temperature_sensor", "humidity_sensor", "pressure_sensor"] {
+      written = respelling.of(field)
+      names = if is_beside_right_name { "{written},{field}" } else { written }
+      (file, result) = if field == "relative_to" {
+        ("tolerances", run_with_tolerances("{names},model,quantity,tolerance"))
+      } else {
+        ("readings", run_with_stations("{names},{short_header}"))
+      }
+
+      if written.trim() != field {
+        expect result == refusal("{file}: line 1: \"{field}\" is misspelled in the header")
+      } else if is_beside_right_name {
+        expect result == refusal("{file}: line 1: \"{field}\" is in the header twice")
+      } else {
+        expect result.exit_code == 0
+      }
+    }
+  })
+}

@@ -1,0 +1,23 @@
+// Tells when two names differ only in their case or their spaces, so that one is likely a slip.
+import unicode
+
+// A space of any kind, which is what `is_blank` goes by.
+fn is_space(c: Char) -> Bool {
+  c.is_space() or c is '\u{200b}'..='\u{200d}' | '\u{2060}' | '\u{feff}'
+}
+
+// Names are alike if they have the same key. It has A to Z in lower case, no spaces at its ends,
+// and an underscore for each other space.
+pub fn key_of(name: Str) -> Text {
+  var key = ""
+  for c in unicode.trim_where(name, is_space).chars {
+    key.push_char(if is_space(c) { '_' } else { c.lower_ascii() })
+  }
+
+  key
+}
+
+// True if the two are alike, but aren't the same.
+pub fn is_misspelling(written: Str, name: Str) -> Bool {
+  written != name and key_of(written) == key_of(name)
+}
