@@ -18,6 +18,7 @@
 12. Without `--stations`, nothing about setups applies: a line names all three sensors, its pressure is the station's, and a row has no `station_pressure_hpa` or `unusual_for_height`.
 13. A reading's humidity is taken the way that its own humidity sensor's model says, and never another sensor's. That's the sensor whose tolerance it takes.
 14. A reading at or above 0 °C, or one whose humidity sensor doesn't say `water`, gets the row that it would get if the tolerances had no `relative_to`.
+15. A run never ignores a column that's alike to an optional one. README.md says which names are alike, and its limits give the headers that aren't recognized at all.
 
 ## Other rules
 - All the files are CSV with a header. Without the stations, each reading names the model of each of its three sensors.
@@ -27,6 +28,7 @@
 - Blank lines are skipped, but they count in line numbers, and the first header is line 1.
 - Plain spaces around a cell are dropped, but one outside a cell's quotes rejects the line. Column names, models, quantities, stations, kinds of pressure and `relative_to` must match exactly, including their case.
 - A later header is read just as a first one is, so it may start with one byte-order mark or two.
+- A header that both repeats and misspells one optional column is blamed for the misspelling. A column that's alike to a required one is ignored like any other, as the sensors are without the stations.
 - Under a bad header, a line's rejection gives the header's fault, even if the line has one of its own.
 - A cell is missing if it has nothing but spaces of any kind, such as no-break or zero-width ones.
 - A rejection names only the line's first bad field, in the order that README.md lists the columns. If the line isn't CSV or has the wrong number of cells, it names the column where that shows.
@@ -35,11 +37,11 @@
 - A station is printed as it was written, even if a spreadsheet would take it for a formula.
 - Repeated readings aren't merged. Each gets its own row.
 - A bad line in the tolerances stops the run before any output. A negative tolerance is bad, and so is a second one for the same model and quantity, and a second header.
-- A humidity line's `relative_to` is checked last, even after whether the line is a second one. A cell with only spaces of any kind is blank, and a garbled one is refused like any other wrong word. A misspelled `relative_to` column is ignored like any other, so every sensor is taken against ice.
+- A humidity line's `relative_to` is checked last, even after whether the line is a second one. A cell with only spaces of any kind is blank, and a garbled one is refused like any other wrong word.
 - The stations are checked after the tolerances and before the readings. Their first bad line stops the run, even if no reading would use it, and so does a second header. Of two setups for one station and instant, the later line is the bad one, even if they agree.
 - A list of stations with only a header is good, and then every reading is rejected.
 - Times are compared to the nanosecond, so digits after a fraction's ninth don't count. A leap second comes before the midnight that follows it.
-- With the stations, a sensor's cell that has only spaces of any kind leaves the setup's model in force, but a garbled one rejects the line. A misspelled sensor column is ignored like any other, so the setup's model is used.
+- With the stations, a sensor's cell that has only spaces of any kind leaves the setup's model in force, but a garbled one rejects the line.
 - A pressure at sea level that's so large or small that its station pressure overflows, or becomes 0, gets `pressure_out_of_range`.
 - Humidity below freezing is taken against ice, unless its sensor's `relative_to` is `water`. The values are still the frost point and an ice bulb, and the humidity's tolerance isn't scaled.
 - `above_ice_saturation` goes by the unrounded vapor pressure, however small the excess. Its row keeps its station pressure and any `unusual_` flags.

@@ -33,6 +33,11 @@ A row's flags are separated by spaces.
 | `dew_point_below_range`, `wet_bulb_below_range` | the value is below -100 °C, as the dew point is at 0 percent | that value |
 | `uncertainty_too_large` | an absurd tolerance, such as 1e308, overflows an uncertainty | that uncertainty |
 
+## Misspelled names
+Two names are *alike* if they're the same once A to Z are put in lower case, spaces of any kind are dropped from their ends, and each space that's left is read as an underscore. No-break spaces, zero-width ones and tabs all count. So `Relative To` is alike to `relative_to`, and `mesa 2` isn't alike to `mesa2`.
+
+- **Optional columns.** A header is bad if one of its cells is alike to an optional column's name but isn't that name, even if it has the right name too. Those are `relative_to` in the tolerances and, with a list of stations, the readings' three sensors. The fault gives the right spelling, as in `"relative_to" is misspelled in the header`.
+
 ## Sensors that report against water
 Below freezing, a humidity is taken as relative to ice. For a model that reports it relative to water all year, say so in the tolerances' optional column `relative_to`.
 
@@ -43,7 +48,7 @@ Below freezing, a humidity is taken as relative to ice. For a model that reports
 
 At -10 °C and 70 percent, the SHT31 then gives a frost point of -12.89, where the DHT22 gives -13.96.
 
-- **The cell.** On a `humidity` line it's exactly `ice`, `water` or blank. Blank means `ice`, and so does a file without the column. Anything else stops the run with 2, and so does a header that has the column twice. On other lines the cell is ignored.
+- **The cell.** On a `humidity` line it's exactly `ice`, `water` or blank. Blank means `ice`, and so does a file without the column. Anything else stops the run with 2, and so does a header that misspells the column or has it twice. On other lines the cell is ignored.
 - **The sensor.** A reading goes by the humidity sensor whose tolerance it takes, with or without a list of stations. At or above 0 °C, the column changes nothing.
 - **The values.** With `water`, the vapor pressure is the humidity's share of saturation over water. The values are still the frost point and an ice bulb. `humidity_pct`, its range and its tolerance all go by the number as it was written.
 - **Damp air gets no values.** Above about 95 percent at -5 °C, 91 at -10 °C or 82 at -20 °C, the air is past saturation over ice, as it often is in freezing fog. Its frost point and ice bulb would be above the air temperature, which a row never shows, so it gets `above_ice_saturation` in their place.
@@ -81,12 +86,13 @@ The output has one header, and line numbers count through the whole input.
 
 A later line is a header if it's well-formed CSV, isn't a usable reading under the header in force, and has two or more different names of the readings' eight columns among its cells. A byte-order mark may come first. It replaces the header in force, up to the next one.
 
-- If it has each of the eight names exactly once, it gets no row and no rejection. With a list of stations, it may lack any of the three sensors.
-- Otherwise it's rejected, and so is every line under it that isn't blank. Each rejection names the first column, in the order above, that the header needs and lacks, or repeats, as in `psychro: rejected line 5: "temperature_c" isn't in the header`. The run goes on, and exits with 1.
+- If it has each of the eight names exactly once, it gets no row and no rejection. With a list of stations, it may lack any of the three sensors, but not misspell one.
+- Otherwise it's rejected, and so is every line under it that isn't blank. Each rejection names the first column, in the order above, that the header needs and lacks, or repeats, or misspells if it's optional, as in `psychro: rejected line 5: "temperature_c" isn't in the header`. The run goes on, and exits with 1.
 
 A bad first header stops the run with 2.
 
 ## Limits
+- **Only a misspelling that's alike is noticed.** Any other, such as `relative-to` or `humidty_sensor`, is ignored like any other column, which can give wrong rows with no flag.
 - **The factor assumes a standard atmosphere.** A logger that reduces its pressure another way, such as by the day's temperature, gets a station pressure that's somewhat off, and more so the higher it is.
 - **`unusual_for_height` misses a wrong `pressure_kind` at a low station.** In average weather, a pressure at sea level that's listed as `station` is only flagged above about 600 m, and the opposite mistake above about 1,250 m.
 - **Not every header is recognized.** One with fewer than two of the names isn't, and nor is one that isn't well-formed CSV. It's rejected as a bad reading, and the lines under it are read by the header before it, which can give wrong rows with no flag. A header whose other columns are named like a time, numbers and sensor models could even be a usable reading, and then it gets a row and no rejection.
@@ -103,10 +109,11 @@ An uncertainty is the root sum of squares of each sensor's tolerance times the v
 **Lines**
 - After its header, the output is one row for each accepted line, in the input's order, and nothing else.
 - A line that isn't blank is accepted exactly when the nearest header above it is good, and the line is well-formed CSV, has a cell for each of that header's columns, and has no bad field.
-- Any other line that isn't blank is a header exactly when it's well-formed CSV with two or more of the eight columns' names. It's a good one exactly when it has each of the eight once, though with a list of stations it may lack the sensors.
+- Any other line that isn't blank is a header exactly when it's well-formed CSV with two or more of the eight columns' names. It's a good one exactly when it has each of the eight once, though with a list of stations it may lack the sensors, so long as it misspells none.
+- A run that prints its header has no misspelled optional column in its first header or in the tolerances' header.
 - The lines under a good header get just what they'd get if the input began there, apart from their numbers.
 - Apart from blank lines and good headers, every line that isn't accepted gets one rejection, which starts with its number in the input.
-- The rejection names a bad field of the line, or the first missing column if the line has too few cells. For a bad header and the lines under it, it names the first of the eight columns that the header repeats, or needs and lacks.
+- The rejection names a bad field of the line, or the first missing column if the line has too few cells. For a bad header and the lines under it, it names the first of the eight columns that the header repeats, or needs and lacks, or misspells if it's optional.
 - If a run gets as far as printing its header, the exit code is 3 if standard output couldn't be written, or else 1 if a line was rejected, or else 0.
 
 **Readings**
@@ -141,6 +148,7 @@ An uncertainty is the root sum of squares of each sensor's tolerance times the v
 - That the uncertainties weigh each tolerance rightly. They're compared with solving again for nudged inputs, and in whole runs with several sensor models.
 - That air from -70 °C and 1 percent up has enough vapor for both values, that a value which is flagged as below range really is below -100 °C, and that `above_ice_saturation` starts just where the frost point passes the air temperature.
 - That a value is rounded to the nearest hundredth where it can be.
+- Which names are alike. That's tested with every Unicode character, and in whole runs with drawn spellings.
 - Which column is named for broken CSV or extra cells, and the reason that a rejection gives.
 - That a file's text gives the same lines and header when it's joined as when it's alone, whatever its line endings and byte-order marks. Drawn files are run both ways.
 - That good files are accepted, and that a bad line in the tolerances or the stations stops the run, and which line and field are named.

@@ -25,6 +25,7 @@ pub type Problem =
   | before_first_setup
   | not_in_header
   | twice_in_header
+  | misspelled_in_header
 
 // Why a line can't be used.
 pub data Fault { field: Text, problem: Problem }
@@ -53,6 +54,7 @@ pub Fault is Shown {
       :before_first_setup => "{@field} is before the station's first setup"
       :not_in_header => "{@field} isn't in the header"
       :twice_in_header => "{@field} is in the header twice"
+      :misspelled_in_header => "{@field} is misspelled in the header"
     }
   }
 }
@@ -93,14 +95,21 @@ pub spec fn times_in(line: Str, name: Str) -> Int {
   cells_in(line).count(cell => cell.trim() == name)
 }
 
-// True if the header has each required column once, and repeats no optional one.
+// True if one of the line's cells is alike to this name, but isn't it.
+spec fn misspells(line: Str, name: Str) -> Bool {
+  any written: Text {
+    times_in(line, written) > 0 and is_misspelling(written, name)
+  }
+}
+
+// True if the header has each required column once, and misspells or repeats no optional one.
 pub spec fn has_columns(line: Str, required: [Str], optional: [Str]) -> Bool {
   (every field in required { times_in(line, field) == 1 })
-    and every field in optional { times_in(line, field) <= 1 }
+    and every field in optional { not misspells(line, field) and times_in(line, field) <= 1 }
 }
 
 // True if the fault is about the first required column that this header lacks or repeats, or else
-// the first optional one that it repeats.
+// the first optional one that it misspells or repeats.
 pub spec fn is_first_fault(fault: Fault, line: Str, required: [Str], optional: [Str]) -> Bool {
   (any i in 0..required.size {
     fault.field == required[i]
@@ -114,8 +123,11 @@ pub spec fn is_first_fault(fault: Fault, line: Str, required: [Str], optional: [
     or any i in 0..optional.size {
       fault.field == optional[i]
         and has_columns(line, required, optional[..i])
-        and fault.problem is :twice_in_header
-        and times_in(line, optional[i]) > 1
+        and match fault.problem {
+          :misspelled_in_header => misspells(line, optional[i])
+          :twice_in_header => times_in(line, optional[i]) > 1
+          else => false
+        }
     }
 }
 
@@ -142,7 +154,7 @@ pub fn count_names(line: Str, names: [Str]) -> Int {
 
 pub type Header { pub readonly names: List<Text> } where names.size > 0
 
-// The columns may be in any order, and there may be others.
+// The columns may be in any order, and there may be others that aren't alike to an optional one.
 pub fn Header.parse(line: Str, required: [Str], optional: [Str] = []) -> Header {
   require required.size > 0
 
@@ -169,6 +181,10 @@ pub fn Header.parse(line: Str, required: [Str], optional: [Str] = []) -> Header 
   for index, field in optional {
     invariant has_columns(line, required, optional[..index])
 
+    if names.any(name => is_misspelling(name, field)) {
+      fail Fault { field, problem: :misspelled_in_header }
+    }
+
     prove names.count(name => name == field) == times_in(line, field)
     if names.count(name => name == field) > 1 { fail Fault { field, problem: :twice_in_header } }
   }
@@ -181,6 +197,7 @@ pub fn Header.of_file(lines: [Str], required: [Str], optional: [Str] = []) -> He
   require required.size > 0
 
   claim if succeeds { lines.size > 0 and are_cells_of(result.names, lines[0]) }
+  claim if succeeds { has_columns(lines[0], required, optional) }
 
   Header.parse(lines.first() else "", required, optional) catch fault {
     fail BadLine { number: 1, fault }

@@ -52,6 +52,16 @@ test "an optional column may be left out or blank, but not repeated" {
   expect Header.parse("b,b", ["a"], ["b"]) fails Fault { field: "a", problem: :not_in_header }
 }
 
+test "a misspelled optional column is blamed in its usual place" {
+  expect Header.parse(
+    each("a,B", "a,b,B", "a,b,b,B", "c,c,B,a", "C,B,a"),
+    ["a"],
+    ["b", "c"],
+  ) fails Fault { field: "b", problem: :misspelled_in_header }
+  expect Header.parse("C,b,b,a", ["a"], ["b", "c"]) fails Fault { field: "b", .. }
+  expect Header.parse("B,A", ["a"], ["b"]) fails Fault { field: "a", problem: :not_in_header }
+}
+
 test "text can't be empty or garbled" {
   header = Header.parse("a,b", ["a"])
   expect header.record("Århus,").text("a") == "Århus"

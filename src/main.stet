@@ -5,7 +5,7 @@
 import cli
 import io
 import system { Stdout }
-import ./fields { Header, are_cells_of }
+import ./fields { Header, are_cells_of, has_columns }
 import ./readings { Network }
 import ./report
 import ./stations { Stations }
@@ -33,6 +33,11 @@ fn main() -> u8 {
       and are_cells_of(header.names, lines[0])
       and last Tolerances.parse returned parsed
       and identical(parsed, network.tolerances)
+  }
+
+  // The first header is held to the same rule as a later one.
+  claim before report.print(lines, _, network) {
+    has_columns(lines[0], network.required_columns(), network.optional_columns())
   }
 
   // It has stations exactly when the option is given, and they're the ones that were read.

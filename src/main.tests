@@ -1011,3 +1011,21 @@ test "however an optional column is respelled, it's used or refused, and never i
     }
   })
 }
+
+test "a column that's alike to a required one is still ignored" with scenarios {
+  header = input_header.replace("\n", ",Humidity_sensor,Time,Relative_To\n")
+  with_tool(() => {
+    expect run_command("-t sensors", input: header + mild_line.replace("\n", ",X,12:00,water\n"))
+      == CommandResult { stdout: "{output_header}{mild_row}" }
+  })
+}
+
+test "a misspelled sensor isn't one of the two names that make a header" with scenarios {
+  line = "harbor,{noon},20.0,50,1013.2"
+  with_tool(() => {
+    expect run_with_stations("{short_header}station,Humidity_sensor\n{line}")
+      == giving("{line},1013.2,9.27,0.75,13.84,0.50,", [
+        `2: "temperature_c" is missing, as the line has fewer cells than the header`,
+      ])
+  })
+}

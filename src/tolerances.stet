@@ -1,5 +1,5 @@
 // The stated tolerance of each sensor model. One model may measure several quantities.
-import ./fields { BadLine, Fault, Header, Record, is_text }
+import ./fields { BadLine, Fault, Header, Record, has_columns, is_text }
 import ./saturation { Phase }
 
 pub type Quantity = temperature | humidity | pressure
@@ -101,6 +101,8 @@ pub fn Tolerances.parse(text: Str) -> Tolerances {
     Header.of_file(text.lines(), columns, optional_columns) returns header
       and holds_just(result, header, text.lines())
   }
+
+  claim if succeeds { has_columns(text.lines()[0], columns, ["relative_to"]) }
 
   lines = text.lines()
   header = Header.of_file(lines, columns, optional_columns)
