@@ -1029,3 +1029,42 @@ test "a misspelled sensor isn't one of the two names that make a header" with sc
       ])
   })
 }
+
+const mesa_change = "mesa,2026-12-01T00:00:00Z,1500,station,DHT22,DHT22,BMP180\n"
+const mesa_file = "{short_header}mesa,{noon},30.0,15,900.0\n"
+
+test "a station that's spelled two ways stops the run" with scenarios {
+  old_mill = """
+    old_mill\u{a0},2026-12-01T00:00:00Z,40,station,DHT22,DHT22,BMP180
+    harbor,2026-01-01T00:00:00Z,4,station,DHT22,DHT22,BMP180
+    Old Mill,soon,40,station,DHT22,DHT22,BMP180
+    """
+  reason = `"station" is spelled another way on an earlier line`
+  with_tool(() => {
+    expect run_with_stations(mesa_file, network_stations + mesa_change.replace("mesa", "Mesa"))
+      == refusal("stations: line 5: {reason}")
+    expect run_with_stations(mesa_file, stations_header + old_mill)
+      == refusal("stations: line 4: {reason}")
+  })
+}
+
+test "stations that aren't alike are kept apart, and a reading's must match" with scenarios {
+  others = """
+    mesa 2,2026-01-01T00:00:00Z,1500,sea_level,DHT22,DHT22,BMP180
+    mesa2,2026-01-01T00:00:00Z,1000,sea_level,DHT22,DHT22,BMP180
+    """
+  lines = """
+    mesa 2,2027-01-06T12:00:00Z,30.0,15,1013.2
+    mesa2,2027-01-06T12:00:00Z,30.0,15,1013.2
+    Mesa,2027-01-06T13:00:00Z,30.0,15,900.0
+    """
+  rows = """
+    mesa,2027-01-06T12:00:00Z,30.0,15,900.0,900.0,0.57,1.89,13.94,0.60,
+    mesa 2,2027-01-06T12:00:00Z,30.0,15,1013.2,845.54,0.57,1.89,13.58,0.62,
+    mesa2,2027-01-06T12:00:00Z,30.0,15,1013.2,898.72,0.57,1.89,13.94,0.60,
+    """
+  with_tool(() => {
+    expect run_with_stations(mesa_file + lines, network_stations + mesa_change + others)
+      == giving(rows, [`5: "station" isn't in the stations`])
+  })
+}
