@@ -2,6 +2,7 @@
 import sorted { SortedMap }
 import ./fields { BadLine, Fault, Header, Instant, Record, instant_in }
 import ./psychrometry { Air }
+import ./spelling { key_of }
 import ./tolerances { Rating, Tolerances }
 
 const columns: [Str] = [
@@ -72,6 +73,11 @@ fn Setup.parse(record: Record, tolerances: Tolerances) -> Setup {
 // Each station's setups, by the time that they start.
 pub type Stations { by_name: Map<Text, SortedMap<Instant, Setup>> }
   claim every _, history in @by_name { history.is_valid() and history.size > 0 }
+
+  // No station has two spellings, which would split its setups between them.
+  claim every a, _ in @by_name {
+    every b, _ in @by_name { a == b or key_of(a) != key_of(b) }
+  }
 
 // The station's setup that starts at just this time.
 spec fn Stations.starting(self, station: Str, start: Instant) -> Setup? {

@@ -83,3 +83,28 @@ test "a long history gives the right setup at every second, in any order" (seed:
     expect stations.setup_at("hill", (new_year + second, 0))?.height == F64(second - second % 2)
   }
 }
+
+// Each row has the ways that one station is written. No two rows are alike.
+const spellings: [[Str; 4]; 3] = [
+  ["mesa2", "Mesa2", "mesa2\u{a0}", "\u{200b}MESA2"],
+  ["mesa 2", "mesa_2", "Mesa\u{a0}2", "\u{3000}mesa\u{200b}2"],
+  ["mesa__2", "mesa  2", "mesa_ 2", "MESA _2\u{feff}"],
+]
+
+type Station = Int where 0 <= it < 3
+type Spelling = Int where 0 <= it < 4
+
+test "a list is refused at the first line that spells a station a second way" (
+  lines: List<(Station, Spelling)>,
+) {
+  var text = copy header, expected = "accepted"
+  for index, (station, spelling) in lines {
+    start = Moment.from_seconds(new_year + index)
+    text += "{spellings[station][spelling]},{start},0,station,T,H,P\n"
+    if expected == "accepted" and lines[..index].any(x => x.0 == station and x.1 != spelling) {
+      expected = "line {index + 2}: \"station\" is spelled another way on an earlier line"
+    }
+
+    expect refusal(text) == expected
+  }
+}
