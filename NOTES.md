@@ -19,6 +19,7 @@
 13. A reading's humidity is taken the way that its own humidity sensor's model says, and never another sensor's. That's the sensor whose tolerance it takes.
 14. A reading at or above 0 °C, or one whose humidity sensor doesn't say `water`, gets the row that it would get if the tolerances had no `relative_to`.
 15. A run never ignores a column that's alike to an optional one. README.md says which names are alike, and its limits give the headers that aren't recognized at all.
+16. A run never uses a list with two spellings of one station, which are names that are alike but not the same.
 
 ## Other rules
 - All the files are CSV with a header. Without the stations, each reading names the model of each of its three sensors.
@@ -39,6 +40,7 @@
 - A bad line in the tolerances stops the run before any output. A negative tolerance is bad, and so is a second one for the same model and quantity, and a second header.
 - A humidity line's `relative_to` is checked last, even after whether the line is a second one. A cell with only spaces of any kind is blank, and a garbled one is refused like any other wrong word.
 - The stations are checked after the tolerances and before the readings. Their first bad line stops the run, even if no reading would use it, and so does a second header. Of two setups for one station and instant, the later line is the bad one, even if they agree.
+- A second spelling of a station is blamed even if it has a tab, which is otherwise a control character. But a line that isn't CSV, or has the wrong number of cells, is blamed for that.
 - A list of stations with only a header is good, and then every reading is rejected.
 - Times are compared to the nanosecond, so digits after a fraction's ninth don't count. A leap second comes before the midnight that follows it.
 - With the stations, a sensor's cell that has only spaces of any kind leaves the setup's model in force, but a garbled one rejects the line.

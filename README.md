@@ -37,6 +37,7 @@ A row's flags are separated by spaces.
 Two names are *alike* if they're the same once A to Z are put in lower case, spaces of any kind are dropped from their ends, and each space that's left is read as an underscore. No-break spaces, zero-width ones and tabs all count. So `Relative To` is alike to `relative_to`, and `mesa 2` isn't alike to `mesa2`.
 
 - **Optional columns.** A header is bad if one of its cells is alike to an optional column's name but isn't that name, even if it has the right name too. Those are `relative_to` in the tolerances and, with a list of stations, the readings' three sensors. The fault gives the right spelling, as in `"relative_to" is misspelled in the header`.
+- **Stations.** A line of the stations is bad if its station is alike to an earlier line's but isn't the same, as `Mesa` is after `mesa`. That comes before the line's other bad fields, and stops the run with 2. A reading's station must still match the list exactly.
 
 ## Sensors that report against water
 Below freezing, a humidity is taken as relative to ice. For a model that reports it relative to water all year, say so in the tolerances' optional column `relative_to`.
@@ -92,7 +93,7 @@ A later line is a header if it's well-formed CSV, isn't a usable reading under t
 A bad first header stops the run with 2.
 
 ## Limits
-- **Only a misspelling that's alike is noticed.** Any other, such as `relative-to` or `humidty_sensor`, is ignored like any other column, which can give wrong rows with no flag.
+- **Only a misspelling that's alike is noticed.** Any other can give wrong rows with no flag. A column such as `relative-to` or `humidty_sensor` is ignored, and a setup for `messa` leaves the old one for `mesa` in force.
 - **The factor assumes a standard atmosphere.** A logger that reduces its pressure another way, such as by the day's temperature, gets a station pressure that's somewhat off, and more so the higher it is.
 - **`unusual_for_height` misses a wrong `pressure_kind` at a low station.** In average weather, a pressure at sea level that's listed as `station` is only flagged above about 600 m, and the opposite mistake above about 1,250 m.
 - **Not every header is recognized.** One with fewer than two of the names isn't, and nor is one that isn't well-formed CSV. It's rejected as a bad reading, and the lines under it are read by the header before it, which can give wrong rows with no flag. A header whose other columns are named like a time, numbers and sensor models could even be a usable reading, and then it gets a row and no rejection.
@@ -125,6 +126,7 @@ An uncertainty is the root sum of squares of each sensor's tolerance times the v
 
 **Stations**
 - A setup has the height, the kind of pressure and the sensors that its line gives, and its height is in range.
+- A list that's used never has two spellings of one station, and a line is only blamed for its spelling if an earlier one has another.
 - A reading takes its own station's latest setup that isn't after its time, whatever the order of the lines. If there's none, it's rejected.
 - Its station pressure is the written one, times the factor for `sea_level`. Its values and uncertainties are just those of a reading with no setup that has that pressure and the same temperature, humidity and sensors.
 - `station_pressure_hpa` and `unusual_for_height` are as described above. Without `--stations`, no reading has a setup, and no row has either.

@@ -21,6 +21,7 @@ pub type Problem =
   | negative
   | repeated
   | repeated_setup
+  | respelled
   | unknown_station
   | before_first_setup
   | not_in_header
@@ -50,6 +51,7 @@ pub Fault is Shown {
       :negative => "{@field} is negative"
       :repeated => "{@field} already has a tolerance for this quantity"
       :repeated_setup => "{@field} is the time of another setup for this station"
+      :respelled => "{@field} is spelled another way on an earlier line"
       :unknown_station => "{@field} isn't in the stations"
       :before_first_setup => "{@field} is before the station's first setup"
       :not_in_header => "{@field} isn't in the header"

@@ -12,6 +12,7 @@ fn trim(name: Str) -> Str { unicode.trim_where(name, is_space) }
 // and an underscore for each other space.
 pub fn key_of(name: Str) -> Text {
   var key = ""
+  key.reserve(name.size)
   for c in trim(name).chars {
     key.push_char(if is_space(c) { '_' } else { c.lower_ascii() })
   }

@@ -70,9 +70,15 @@ fn Setup.parse(record: Record, tolerances: Tolerances) -> Setup {
   Setup { height, pressure_kind, ratings }
 }
 
-// Each station's setups, by the time that they start.
-pub type Stations { by_name: Map<Text, SortedMap<Instant, Setup>> }
+pub type Stations {
+  by_name: Map<Text, SortedMap<Instant, Setup>>,  // Each one's setups, by the time that they start.
+  name_keys: Set<Text>,                           // This finds an alike name without a search.
+}
   claim every _, history in @by_name { history.is_valid() and history.size > 0 }
+  claim every name, _ in @by_name { @name_keys.has(key_of(name)) }
+  claim every key in @name_keys {
+    any name, _ in @by_name { key_of(name) == key }
+  }
 
   // No station has two spellings, which would split its setups between them.
   claim every a, _ in @by_name {
@@ -112,6 +118,29 @@ pub fn Stations.setup_at(self, station: Str, time: Instant) -> Setup? {
 }
 
 fn Stations.add(edit self, record: Record, tolerances: Tolerances) {
+  // A line is blamed for its spelling exactly when an earlier one has another.
+  spec written = record.cell("station")
+  claim (fails Fault(fault) and fault.problem is :respelled)
+    == any name, _ in (old @by_name) { name != written and key_of(name) == key_of(written) }
+
+  // It adds this line's setup, and replaces none.
+  claim if succeeds {
+    every name: Text, from: Instant {
+      if name == written and instant_in(record.cell("from")) == some(from) {
+        (old self).starting(name, from) is none
+          and Setup.parse(record, tolerances) returns added
+          and identical(@starting(name, from), some(added))
+      } else {
+        identical(@starting(name, from), (old self).starting(name, from))
+      }
+    }
+  }
+
+  key = key_of(record.cell("station"))
+  if @name_keys.has(key) and not @by_name.has(record.cell("station")) {
+    fail Fault { field: "station", problem: :respelled }
+  }
+
   station = record.text("station")
   start = record.instant("from")
   if @by_name.get(station) is some(history) and history.has(start) {
@@ -120,6 +149,7 @@ fn Stations.add(edit self, record: Record, tolerances: Tolerances) {
 
   setup = Setup.parse(record, tolerances)
   _ = @by_name.get_or_insert(station, SortedMap.new()).put(start, setup)
+  @name_keys.put(key)
 }
 
 // The setup that a line gives this station from this time, if it gives one.
@@ -170,7 +200,7 @@ pub fn Stations.parse(text: Str, tolerances: Tolerances) -> Stations {
 
   lines = text.lines()
   header = Header.of_file(lines, columns)
-  var stations = Stations { by_name: Map() }
+  var stations = Stations { by_name: Map(), name_keys: Set() }
   for index, line in lines {
     invariant holds_just(stations, header, tolerances, lines[..index])
 

@@ -84,6 +84,14 @@ test "a long history gives the right setup at every second, in any order" (seed:
   }
 }
 
+test "a second spelling is blamed before anything else in the line's fields" {
+  second = each("Old_Mill,,,,,,", "old\tmill,2027-01-02T00:00:00Z,0,station,T,H,P")
+  expect refusal(header + line_with(0, "old_mill") + second)
+    == `line 3: "station" is spelled another way on an earlier line`
+  expect refusal(header + line_with(0, "hill") + line_with(0, " hill "))
+    == `line 3: "from" is the time of another setup for this station`
+}
+
 // Each row has the ways that one station is written. No two rows are alike.
 const spellings: [[Str; 4]; 3] = [
   ["mesa2", "Mesa2", "mesa2\u{a0}", "\u{200b}MESA2"],
