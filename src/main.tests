@@ -1068,3 +1068,22 @@ test "stations that aren't alike are kept apart, and a reading's must match" wit
       == giving(rows, [`5: "station" isn't in the stations`])
   })
 }
+
+test "an option that's given twice is refused, in any form" with scenarios {
+  (arguments, option) = each(
+    ("-t sensors -s changes --stations stations", "--stations"),
+    ("-s changes -t sensors -s stations", "--stations"),
+    ("-t sensors --stations=stations -sstations", "--stations"),
+    ("-t sensors -t sensors -s stations", "--tolerances"),
+    ("--tolerances missing -s stations --tolerances sensors", "--tolerances"),
+    ("--tolerances=sensors -s stations - -tsensors", "--tolerances"),
+  )
+  with_tool(() => {
+    write_file("sensors", network_tolerances)
+    write_file("stations", network_stations)
+    write_file("changes", stations_header + mesa_change)
+    result = run_command(arguments, input: mesa_file)
+    expect result.exit_code == 2 and result.stdout.is_empty()
+    expect result.stderr.starts_with("psychro: {option} was given twice")
+  })
+}
