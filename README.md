@@ -14,6 +14,8 @@ That prints these rows, and on standard error `psychro: rejected line 4: "humidi
 
 With no file of readings, it reads standard input. It exits with 0 if it rejected no line, 1 if it rejected any, 2 if an option or a whole file can't be used, and 3 if rows couldn't be written. A closed pipe ends it with 141. If standard error can't be written, the rejections are lost, and the exit code is still 1.
 
+Each option may be given only once. A second `--tolerances` or `--stations`, in its short or long form, stops the run with 2 before any output, even if it names the same file.
+
 ## The files
 Both are CSV with a header. Their columns may be in any order, and other columns are ignored, though they must be well-formed CSV too.
 
@@ -151,6 +153,7 @@ An uncertainty is the root sum of squares of each sensor's tolerance times the v
 - That air from -70 °C and 1 percent up has enough vapor for both values, that a value which is flagged as below range really is below -100 °C, and that `above_ice_saturation` starts just where the frost point passes the air temperature.
 - That a value is rounded to the nearest hundredth where it can be.
 - Which names are alike. That's tested with every Unicode character, and in whole runs with drawn spellings.
+- That a repeated option is refused.
 - Which column is named for broken CSV or extra cells, and the reason that a rejection gives.
 - That a file's text gives the same lines and header when it's joined as when it's alone, whatever its line endings and byte-order marks. Drawn files are run both ways.
 - That good files are accepted, and that a bad line in the tolerances or the stations stops the run, and which line and field are named.

@@ -68,7 +68,7 @@ fn main() -> u8 {
 
   claim if report.print never called { cli.report called or result == 2 }
 
-  options = cli.read<Options>("psychro") catch e { return cli.report(e) }
+  options = cli.read<Options>("psychro", reject_repeats: true) catch e { return cli.report(e) }
   tolerances = Tolerances.parse(read_text(options.tolerances.path())) catch e {
     return io.report(2, "psychro: can't use the tolerances: {e}")
   }
