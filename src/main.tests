@@ -1087,3 +1087,31 @@ test "an option that's given twice is refused, in any form" with scenarios {
     expect result.stderr.starts_with("psychro: {option} was given twice")
   })
 }
+
+test "a temperature that's too extreme for weather is flagged, but still used" with scenarios {
+  lines = """
+    harbor,2027-01-06T00:00:00Z,99.9,99.9,999.9
+    harbor,2027-01-06T01:00:00Z,60.0,10,1013.2
+    harbor,2027-01-06T02:00:00Z,60.1,10,1013.2
+    harbor,2027-01-06T03:00:00Z,-90.0,80,1013.2
+    harbor,2027-01-06T04:00:00Z,-90.1,80,1013.2
+    harbor,2027-01-06T05:00:00Z,-99.0,50,1013.2
+    harbor,2027-01-06T06:00:00Z,68.0,50,1200.0
+    harbor,2027-01-06T07:00:00Z,99.9,999,999.9
+    harbor,2027-01-06T08:00:00Z,100.1,50,1013.2
+    """
+  rows = """
+    harbor,2027-01-06T00:00:00Z,99.9,99.9,999.9,999.9,99.87,0.75,99.87,0.74,unusual_temperature
+    harbor,2027-01-06T01:00:00Z,60.0,10,1013.2,1013.2,17.45,3.19,29.31,1.35,
+    harbor,2027-01-06T02:00:00Z,60.1,10,1013.2,1013.2,17.53,3.19,29.36,1.35,unusual_temperature
+    harbor,2027-01-06T03:00:00Z,-90.0,80,1013.2,1013.2,-91.21,0.51,-90.00,0.50,
+    harbor,2027-01-06T04:00:00Z,-90.1,80,1013.2,1013.2,-91.31,0.51,-90.10,0.50,unusual_temperature
+    harbor,2027-01-06T05:00:00Z,-99.0,50,1013.2,1013.2,,,-99.00,0.50,unusual_temperature dew_point_below_range
+    harbor,2027-01-06T06:00:00Z,68.0,50,1200.0,1200.0,52.98,0.94,54.53,0.82,unusual_temperature unusual_pressure unusual_for_height
+    harbor,2027-01-06T07:00:00Z,99.9,999,999.9,,,,,,humidity_out_of_range
+    harbor,2027-01-06T08:00:00Z,100.1,50,1013.2,,,,,,temperature_out_of_range
+    """
+  with_tool(() => {
+    expect run_with_stations(short_header + lines) == giving(rows)
+  })
+}
