@@ -111,6 +111,13 @@ pub fn Row.of(reading: Reading) -> Row {
     derived => derived is some(d) and d.uncertainty is none
   )
 
+  // A row with no flag is for air that could be weather, in each of its three numbers.
+  claim if result.flags.is_empty() {
+    -90.0 <= air.temperature <= 60.0
+      and 0.0 <= air.humidity <= 100.0
+      and 300.0 <= air.pressure <= 1100.0
+  }
+
   // The other flags mean what README.md says.
   spec has_temperature = -100.0 <= air.temperature <= 100.0
   spec has_pressure = air.pressure > 0.0 and air.pressure.is_finite()
