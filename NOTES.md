@@ -48,7 +48,7 @@
 - Humidity below freezing is taken against ice, unless its sensor's `relative_to` is `water`. The values are still the frost point and an ice bulb, and the humidity's tolerance isn't scaled.
 - `above_ice_saturation` goes by the unrounded vapor pressure, however small the excess. Its row keeps its station pressure and any `unusual_` flags.
 - A humidity outside 0 to 100 percent gets a flagged row, with its numbers as they were written and no derived values.
-- A flag doesn't change the exit code. A row with an `_out_of_range` flag gets no other kind.
+- A flag doesn't change the exit code.
 - Derived numbers are rounded to the nearest hundredth, but a value goes down if the nearest would be above the air temperature.
 - Where a bulb could balance both as water above freezing and as ice below it, the water's temperature is given. Where an answer falls in the tiny step between the two formulas, it's 0 °C.
 - An uncertainty uses the slopes at the reading itself. So it leaves out the wet bulb's jump where it turns to ice, which is most of a degree in very dry air, and it's only rough for a dew point when the humidity is about as small as its tolerance.

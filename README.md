@@ -22,13 +22,14 @@ Both are CSV with a header. Their columns may be in any order, and other columns
 - **Tolerances** have `model`, `quantity` (`temperature`, `humidity` or `pressure`) and `tolerance` (± °C, percentage points or hPa). They may also have `relative_to`, described below.
 - **Readings** have `station`, `time` (RFC 3339), `temperature_c`, `humidity_pct`, `pressure_hpa` (at the station, not reduced to sea level), and each sensor's model in `temperature_sensor`, `humidity_sensor` and `pressure_sensor`. A list of stations, described below, can stand in for the last three, and allows pressures at sea level.
 
-A row's flags are separated by spaces.
+A row's flags are separated by spaces, and `unusual_temperature` comes first. A row with an `_out_of_range` flag gets no other kind.
 
 | Flag | When | What's left empty |
 |-|-|-|
 | `humidity_out_of_range` | it's outside 0 to 100 percent | both values |
 | `temperature_out_of_range` | it's outside the formulas' -100 to 100 °C | both values |
 | `pressure_out_of_range` | it's 0 or less, or the station pressure overflows | both values |
+| `unusual_temperature` | it's below -90 °C or above 60 °C, so perhaps a failed logger's filler | nothing |
 | `unusual_pressure` | it's outside 300 to 1,100 hPa, so perhaps in another unit | nothing |
 | `unusual_for_height` | with a list of stations, the pressure at sea level is outside 870 to 1,090 hPa | nothing |
 | `above_ice_saturation` | below freezing, a humidity against water is more vapor than saturates the air over ice | both values |
@@ -96,6 +97,7 @@ A bad first header stops the run with 2.
 
 ## Limits
 - **Only a misspelling that's alike is noticed.** Any other can give wrong rows with no flag. A column such as `relative-to` or `humidty_sensor` is ignored, and a setup for `messa` leaves the old one for `mesa` in force.
+- **A filler that could be weather goes unnoticed.** A failed logger's 99.9 °C is flagged, but its 0 °C, 99.9 percent or 999.9 hPa isn't.
 - **The factor assumes a standard atmosphere.** A logger that reduces its pressure another way, such as by the day's temperature, gets a station pressure that's somewhat off, and more so the higher it is.
 - **`unusual_for_height` misses a wrong `pressure_kind` at a low station.** In average weather, a pressure at sea level that's listed as `station` is only flagged above about 600 m, and the opposite mistake above about 1,250 m.
 - **Not every header is recognized.** One with fewer than two of the names isn't, and nor is one that isn't well-formed CSV. It's rejected as a bad reading, and the lines under it are read by the header before it, which can give wrong rows with no flag. A header whose other columns are named like a time, numbers and sensor models could even be a usable reading, and then it gets a row and no rejection.
@@ -135,9 +137,10 @@ An uncertainty is the root sum of squares of each sensor's tolerance times the v
 
 **Rows**
 - A row reads back as one CSV record, with each cell under its own column. It repeats its line's station, time and three numbers. Its values are the solver's answers for that reading, to about a hundredth.
-- The three `_out_of_range` flags and `unusual_pressure` are raised exactly when the table says, but a row that's out of range gets no other kind of flag. Nothing is derived for such a row.
+- The three `_out_of_range` flags, `unusual_temperature` and `unusual_pressure` are raised exactly when the table says, but a row that's out of range gets no other kind of flag. Nothing is derived for such a row.
 - Any other row gets `above_ice_saturation` exactly when it's below 0 °C, its humidity sensor says `water`, and its vapor pressure is above saturation over ice. Then it has neither value.
 - Every remaining row has both values, unless its air holds less vapor than saturates it at -100 °C. No value or uncertainty is left out without a flag. An uncertainty that overflows is left out, and every other one is printed.
+- A row with no flag has air from -90 to 60 °C, 0 to 100 percent and 300 to 1,100 hPa at the station. A row with `unusual_temperature` has it first.
 - After rounding, the dew point is never above the wet bulb, and neither is above the air temperature.
 
 **Where the proofs stop**
@@ -157,7 +160,7 @@ An uncertainty is the root sum of squares of each sensor's tolerance times the v
 - Which column is named for broken CSV or extra cells, and the reason that a rejection gives.
 - That a file's text gives the same lines and header when it's joined as when it's alone, whatever its line endings and byte-order marks. Drawn files are run both ways.
 - That good files are accepted, and that a bad line in the tolerances or the stations stops the run, and which line and field are named.
-- The order of a row's flags, and that a leap second falls between the seconds around it.
+- The order of a row's other flags, and that a leap second falls between the seconds around it.
 - That a whole run with stations gives the values of one without, whose lines have the sensors and station pressures written in. Drawn setups are run both ways, and so are a million readings against 10,000 setups.
 
 ## What's checked as it runs

@@ -674,7 +674,7 @@ fn row_by_hand(reading: SentReading, setup: SentSetup) -> Text {
   if not cells[9].contains("_out_of_range") {
     shown = if setup.is_sea_level { at_station.to_fixed(2) } else { "{written}" }
     if at_sea_level < 870.0 or at_sea_level > 1090.0 {
-      flags.insert(if flags.has("unusual_pressure") { 1 } else { 0 }, "unusual_for_height")
+      flags.insert(flags.count(flag => flag.starts_with("unusual_")), "unusual_for_height")
     }
   }
 

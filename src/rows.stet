@@ -10,6 +10,7 @@ pub type Flag =
   | temperature_out_of_range
   | humidity_out_of_range
   | pressure_out_of_range
+  | unusual_temperature
   | unusual_pressure
   | unusual_for_height
   | above_ice_saturation
@@ -37,6 +38,10 @@ fn range_flags(air: Air<F64>) -> List<Flag> {
   if not (air.pressure > 0.0 and air.pressure.is_finite()) { flags.push(:pressure_out_of_range) }
   flags
 }
+
+// The records on Earth are both inside this. A temperature outside it is likely to be the filler
+// that a failed logger writes, such as 99.9.
+fn is_usual_temperature(temperature: F64) -> Bool { -90.0 <= temperature <= 60.0 }
 
 // Everest's summit and the Dead Sea's shore are both inside this. A pressure outside it is likely
 // to be in the wrong unit, which would spoil the wet bulb with no other sign.
@@ -124,6 +129,9 @@ pub fn Row.of(reading: Reading) -> Row {
   spec is_in_range = has_temperature and 0.0 <= air.humidity <= 100.0 and has_pressure
   claim result.flags.has(:temperature_out_of_range) == not has_temperature
   claim result.flags.has(:pressure_out_of_range) == not has_pressure
+  claim result.flags.has(:unusual_temperature)
+    == (is_in_range and (air.temperature < -90.0 or air.temperature > 60.0))
+  claim if result.flags.has(:unusual_temperature) { result.flags[0] is :unusual_temperature }
   claim result.flags.has(:unusual_pressure)
     == (is_in_range and not (300.0 <= air.pressure <= 1100.0))
   claim result.flags.has(:unusual_for_height)
@@ -183,6 +191,7 @@ pub fn Row.of(reading: Reading) -> Row {
     return Row { observed: reading.observed, station_pressure: reading.setup.map(_ => ""), flags }
   }
 
+  if not is_usual_temperature(station_air.temperature) { flags.push(:unusual_temperature) }
   if not is_usual_pressure(station_air.pressure) { flags.push(:unusual_pressure) }
   if not is_usual_for_height(reading) { flags.push(:unusual_for_height) }
   station_pressure = station_pressure_cell(reading)

@@ -48,9 +48,18 @@ test "a pressure in the wrong unit is flagged, but still used" {
   expect row(20.0, 50.0, each(300.0, 1100.0)).flags.is_empty()
 }
 
+test "an unusual temperature is the first flag, and leaves nothing empty" {
+  odd = row(each(-90.00000000000001, 60.00000000000001, 100.0), 100.0)
+  expect is_complete(odd, flags: [:unusual_temperature])
+  expect row(-95.0, 100.0, 29.92, relative_to: :water).flags
+    == [:unusual_temperature, :unusual_pressure, :above_ice_saturation]
+  expect row(99.9, 99.9, 0.0).flags == [:pressure_out_of_range]
+}
+
 test "a value that's colder than the formulas reach is left out, with a flag" {
   expect row(20.0, 0.0).line() == "hill,,,5.97,0.60,dew_point_below_range"
-  expect row(-100.0, 50.0).line() == "hill,,,,,dew_point_below_range wet_bulb_below_range"
+  expect row(-100.0, 50.0).line()
+    == "hill,,,,,unusual_temperature dew_point_below_range wet_bulb_below_range"
 }
 
 test "an uncertainty that's too large for a number is left out, with a flag" {
@@ -91,18 +100,28 @@ type Hundredths = Int where -7000 <= it <= 10_000
 type Permyriad = Int where 100 <= it <= 10_000
 type Hectopascals = Int where 300 <= it <= 1100
 
-fn is_complete(row: Row) -> Bool {
-  row.flags.is_empty()
+fn is_complete(row: Row, flags: [Flag] = []) -> Bool {
+  row.flags == flags
     and row.dew_point?.uncertainty is not none
     and row.wet_bulb?.uncertainty is not none
 }
 
-test "ordinary air gets both values, and no flag" (t: Hundredths, h: Permyriad, p: Hectopascals) {
-  expect is_complete(row(F64(t) / 100.0, F64(h) / 100.0, F64(p)))
+fn flags_at(hundredths: Int) -> List<Flag> {
+  if hundredths > 6000 { [:unusual_temperature] } else { [] }
+}
+
+test "ordinary air gets both values, and no flag up to 60 °C" (
+  t: Hundredths,
+  h: Permyriad,
+  p: Hectopascals,
+) {
+  expect is_complete(row(F64(t) / 100.0, F64(h) / 100.0, F64(p)), flags_at(t))
 }
 
 test "so does the driest ordinary air, at every temperature" {
-  for hundredths in -7000..=10_000 { expect is_complete(row(F64(hundredths) / 100.0, 1.0)) }
+  for hundredths in -7000..=10_000 {
+    expect is_complete(row(F64(hundredths) / 100.0, 1.0), flags_at(hundredths))
+  }
 }
 
 test "against water, values rise to the air's temperature before they're left out" {

@@ -24,6 +24,9 @@ awk -F, '
   function refuse(why) { print why ": " $0; failed = 1; exit 1 }
   NR == 1 { next }
   $1 != NR - 1 { refuse("out of order") }
+
+  # This flag leaves nothing empty, so it comes off before the others are looked at.
+  sub(/^unusual_temperature ?/, "", $10) != ($3 < -90 || $3 > 60) { refuse("the wrong first flag") }
   ($6 == "" || $8 == "") != ($10 != "") { refuse("the flags and the empty cells disagree") }
   $6 == "" && $3 > -30 && $4 > 1 { refuse("no dew point") }
   $6 != "" && !($8 != "" && $6 <= $8) { refuse("the wet bulb is below the dew point") }
@@ -47,6 +50,7 @@ paste -d, water out | awk -F, '
   NR == 1 { next }
   $1 != $11 { refuse("out of order") }
   $3 >= 0 { for (i = 1; i <= 10; i++) if ($i != $(i + 10)) refuse("changed, though not freezing") }
+  sub(/^unusual_temperature ?/, "", $10) != ($3 < -90 || $3 > 60) { refuse("the wrong first flag") }
   ($6 == "" || $8 == "") != ($10 != "") { refuse("the flags and the empty cells disagree") }
   $10 == "above_ice_saturation" {
     if ($6 $7 $8 $9 != "") refuse("a value above saturation")
