@@ -1,7 +1,7 @@
 # Notes
 
 ## Open questions
-**What should a row show when its air holds more vapor than saturates it over ice?** A `water` sensor reports that in ordinary freezing fog: above about 91 percent at -10 °C, or 82 percent at -20 °C. The frost point and the ice bulb are then warmer than the air, which rule 4 forbids, and the air temperature in their place would break rule 5. So the row gets the flag `above_ice_saturation` and neither value. To have the values, the owner would have to relax rule 4 for these rows.
+None.
 
 ## Rules that must always hold
 1. Each usable reading gives exactly one row, and the rows are in the order of the input.
@@ -20,6 +20,8 @@
 14. A reading at or above 0 °C, or one whose humidity sensor doesn't say `water`, gets the row that it would get if the tolerances had no `relative_to`.
 15. A run never ignores a column that's alike to an optional one. README.md says which names are alike, and its limits give the headers that aren't recognized at all.
 16. A run never uses a list with two spellings of one station, which are names that are alike but not the same.
+17. Air above saturation over ice gets `above_ice_saturation` and neither value, since a dew point never exceeds the air temperature.
+18. A text-direction mark in a name counts as a control character.
 
 ## Other rules
 - All the files are CSV with a header. Without the stations, each reading names the model of each of its three sensors.

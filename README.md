@@ -17,7 +17,7 @@ With no file of readings, it reads standard input. It exits with 0 if it rejecte
 Each option may be given only once. A second `--tolerances` or `--stations`, in its short or long form, stops the run with 2 before any output, even if it names the same file.
 
 ## The files
-Both are CSV with a header. Their columns may be in any order, and other columns are ignored, though they must be well-formed CSV too.
+Both are CSV with a header. Their columns may be in any order, and other columns are ignored, unless they misspell an optional one. They must be well-formed CSV too.
 
 - **Tolerances** have `model`, `quantity` (`temperature`, `humidity` or `pressure`) and `tolerance` (± °C, percentage points or hPa). They may also have `relative_to`, described below.
 - **Readings** have `station`, `time` (RFC 3339), `temperature_c`, `humidity_pct`, `pressure_hpa` (at the station, not reduced to sea level), and each sensor's model in `temperature_sensor`, `humidity_sensor` and `pressure_sensor`. A list of stations, described below, can stand in for the last three, and allows pressures at sea level.
@@ -41,6 +41,7 @@ Two names are *alike* if they're the same once A to Z are put in lower case, spa
 
 - **Optional columns.** A header is bad if one of its cells is alike to an optional column's name but isn't that name, even if it has the right name too. Those are `relative_to` in the tolerances and, with a list of stations, the readings' three sensors. The fault gives the right spelling, as in `"relative_to" is misspelled in the header`.
 - **Stations.** A line of the stations is bad if its station is alike to an earlier line's but isn't the same, as `Mesa` is after `mesa`. That comes before the line's other bad fields, and stops the run with 2. A reading's station must still match the list exactly.
+- **Text-direction marks.** One in the name of a station or a model counts as a control character, and not as a space, so its line is bad.
 
 ## Sensors that report against water
 Below freezing, a humidity is taken as relative to ice. For a model that reports it relative to water all year, say so in the tolerances' optional column `relative_to`.
@@ -55,7 +56,7 @@ At -10 °C and 70 percent, the SHT31 then gives a frost point of -12.89, where t
 - **The cell.** On a `humidity` line it's exactly `ice`, `water` or blank. Blank means `ice`, and so does a file without the column. Anything else stops the run with 2, and so does a header that misspells the column or has it twice. On other lines the cell is ignored.
 - **The sensor.** A reading goes by the humidity sensor whose tolerance it takes, with or without a list of stations. At or above 0 °C, the column changes nothing.
 - **The values.** With `water`, the vapor pressure is the humidity's share of saturation over water. The values are still the frost point and an ice bulb. `humidity_pct`, its range and its tolerance all go by the number as it was written.
-- **Damp air gets no values.** Above about 95 percent at -5 °C, 91 at -10 °C or 82 at -20 °C, the air is past saturation over ice, as it often is in freezing fog. Its frost point and ice bulb would be above the air temperature, which a row never shows, so it gets `above_ice_saturation` in their place.
+- **Damp air gets no values.** Above about 95 percent at -5 °C, 91 at -10 °C or 82 at -20 °C, the air is past saturation over ice, as it often is in freezing fog. Its frost point and ice bulb would be above the air temperature, which a row never shows, so it gets `above_ice_saturation` and neither value.
 
 ## A list of stations
 With `-s` or `--stations`, the readings needn't name their sensors, and their pressure may be reduced to sea level.
@@ -100,7 +101,7 @@ A bad first header stops the run with 2.
 - **A filler that could be weather goes unnoticed.** A failed logger's 99.9 °C is flagged, but its 0 °C, 99.9 percent or 999.9 hPa isn't.
 - **The factor assumes a standard atmosphere.** A logger that reduces its pressure another way, such as by the day's temperature, gets a station pressure that's somewhat off, and more so the higher it is.
 - **`unusual_for_height` misses a wrong `pressure_kind` at a low station.** In average weather, a pressure at sea level that's listed as `station` is only flagged above about 600 m, and the opposite mistake above about 1,250 m.
-- **Not every header is recognized.** One with fewer than two of the names isn't, and nor is one that isn't well-formed CSV. It's rejected as a bad reading, and the lines under it are read by the header before it, which can give wrong rows with no flag. A header whose other columns are named like a time, numbers and sensor models could even be a usable reading, and then it gets a row and no rejection.
+- **Not every header is recognized.** One with fewer than two of the names isn't, and nor is one that isn't well-formed CSV. It's rejected as a bad reading, whatever it misspells, and the lines under it are read by the header before it, which can give wrong rows with no flag. A header whose other columns are named like a time, numbers and sensor models could even be a usable reading, and then it gets a row and no rejection.
 - **Each joined file must end with a line ending.** Otherwise its last line runs into the next file's header, and that reading is lost. The line usually becomes a bad header, so the next file is rejected too. If it still has all the names that it needs, it gets no rejection itself, though the lines under it have too few cells. If the header began with a quote, the line may not be well-formed CSV, and then it isn't recognized.
 - **A last line with no line ending is trusted,** so a file that was cut short can go unnoticed. If its last column is a number, a humidity of 85 can be read as 8, with exit code 0.
 - **An uncertainty uses the slopes at the reading.** It leaves out the wet bulb's jump at freezing, and it's rough in very dry air.

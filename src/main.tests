@@ -55,6 +55,20 @@ test "a station that's only a space of another kind is missing" with scenarios {
   })
 }
 
+test "a text-direction mark in a name is a control character" with scenarios {
+  mark = each("\u{200e}", "\u{200f}", "\u{61c}", "\u{202e}", "\u{2067}")
+  with_tool(() => {
+    expect run_command("-t sensors", input: input_header + mild_line.replace("hill", "חיפה{mark}"))
+      == rejecting([2], `"station" has a control character, or isn't UTF-8`, [])
+    expect run_with_stations(
+      mesa_file,
+      network_stations + mesa_change.replace("mesa", "mesa{mark}"),
+    ) == refusal(`stations: line 5: "station" has a control character, or isn't UTF-8`)
+    expect run_with_tolerances("{tolerance_file}\nH{mark},humidity,2")
+      == refusal(`tolerances: line 5: "model" has a control character, or isn't UTF-8`)
+  })
+}
+
 fn refusal(reason: Str) -> CommandResult {
   CommandResult { exit_code: 2, stderr: "psychro: can't use the {reason}\n" }
 }
