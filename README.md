@@ -97,7 +97,7 @@ A later line is a header if it's well-formed CSV, isn't a usable reading under t
 A bad first header stops the run with 2.
 
 ## Limits
-- **Only a misspelling that's alike is noticed.** Any other can give wrong rows with no flag. A column such as `relative-to` or `humidty_sensor` is ignored, and a setup for `messa` leaves the old one for `mesa` in force.
+- **Only a misspelling that's alike is noticed.** Any other can give wrong rows with no flag. A column such as `relative-to` or `humidty_sensor` is ignored, and so is one with a text-direction mark in its name. A setup for `messa` leaves the old one for `mesa` in force.
 - **A filler that could be weather goes unnoticed.** A failed logger's 99.9 °C is flagged, but its 0 °C, 99.9 percent or 999.9 hPa isn't.
 - **The factor assumes a standard atmosphere.** A logger that reduces its pressure another way, such as by the day's temperature, gets a station pressure that's somewhat off, and more so the higher it is.
 - **`unusual_for_height` misses a wrong `pressure_kind` at a low station.** In average weather, a pressure at sea level that's listed as `station` is only flagged above about 600 m, and the opposite mistake above about 1,250 m.
@@ -156,7 +156,7 @@ An uncertainty is the root sum of squares of each sensor's tolerance times the v
 - That the uncertainties weigh each tolerance rightly. They're compared with solving again for nudged inputs, and in whole runs with several sensor models.
 - That air from -70 °C and 1 percent up has enough vapor for both values, that a value which is flagged as below range really is below -100 °C, and that `above_ice_saturation` starts just where the frost point passes the air temperature.
 - That a value is rounded to the nearest hundredth where it can be.
-- Which names are alike. That's tested with every Unicode character, and in whole runs with drawn spellings.
+- Which names are alike. The proofs about spellings take that as given. It's tested with every Unicode character, and in whole runs with drawn spellings.
 - That a repeated option is refused.
 - Which column is named for broken CSV or extra cells, and the reason that a rejection gives.
 - That a file's text gives the same lines and header when it's joined as when it's alone, whatever its line endings and byte-order marks. Drawn files are run both ways.
