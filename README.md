@@ -12,12 +12,12 @@ That prints these rows, and on standard error `psychro: rejected line 4: "humidi
     ridge,2027-01-06T12:00:00Z,-8.4,71,842.6,-12.25,1.08,-9.58,0.94,
     ridge,2027-01-06T13:00:00Z,-7.9,103,842.1,,,,,humidity_out_of_range
 
-With no file of readings, it reads standard input. It exits with 0 if it rejected no line, 1 if it rejected any, 2 if an option or a whole file can't be used, and 3 if rows couldn't be written. A closed pipe ends it with 141. If standard error can't be written, the rejections are lost, and the exit code is still 1.
+With no file of readings, it reads standard input. It exits with 0 if it rejected no line, 1 if it rejected any, 2 if an option or a whole file can't be used, and 3 if rows couldn't be written. A flag doesn't change the exit code. A closed pipe ends it with 141. If standard error can't be written, the rejections are lost, and the exit code is still 1.
 
 Each option may be given only once. A second `--tolerances` or `--stations`, in its short or long form, stops the run with 2 before any output, even if it names the same file.
 
 ## The files
-Both are CSV with a header. Their columns may be in any order, and other columns are ignored, unless they misspell an optional one. They must be well-formed CSV too.
+Both are CSV with a header. Their columns may be in any order, and other columns are ignored, unless they misspell an optional one. They must be well-formed CSV too, so a note of `5" of snow` rejects its line.
 
 - **Tolerances** have `model`, `quantity` (`temperature`, `humidity` or `pressure`) and `tolerance` (± °C, percentage points or hPa). They may also have `relative_to`, described below.
 - **Readings** have `station`, `time` (RFC 3339), `temperature_c`, `humidity_pct`, `pressure_hpa` (at the station, not reduced to sea level), and each sensor's model in `temperature_sensor`, `humidity_sensor` and `pressure_sensor`. A list of stations, described below, can stand in for the last three, and allows pressures at sea level.
@@ -28,7 +28,7 @@ A row's flags are separated by spaces, and `unusual_temperature` comes first. A 
 |-|-|-|
 | `humidity_out_of_range` | it's outside 0 to 100 percent | both values |
 | `temperature_out_of_range` | it's outside the formulas' -100 to 100 °C | both values |
-| `pressure_out_of_range` | it's 0 or less, or the station pressure overflows | both values |
+| `pressure_out_of_range` | the station pressure is 0 or less, or overflows | both values |
 | `unusual_temperature` | it's below -90 °C or above 60 °C, so perhaps a failed logger's filler | nothing |
 | `unusual_pressure` | it's outside 300 to 1,100 hPa, so perhaps in another unit | nothing |
 | `unusual_for_height` | with a list of stations, the pressure at sea level is outside 870 to 1,090 hPa | nothing |
@@ -92,7 +92,7 @@ The output has one header, and line numbers count through the whole input.
 A later line is a header if it's well-formed CSV, isn't a usable reading under the header in force, and has two or more different names of the readings' eight columns among its cells. A byte-order mark may come first. It replaces the header in force, up to the next one.
 
 - If it has each of the eight names exactly once, it gets no row and no rejection. With a list of stations, it may lack any of the three sensors, but not misspell one.
-- Otherwise it's rejected, and so is every line under it that isn't blank. Each rejection names the first column, in the order above, that the header needs and lacks, or repeats, or misspells if it's optional, as in `psychro: rejected line 5: "temperature_c" isn't in the header`. The run goes on, and exits with 1.
+- Otherwise it's rejected, and so is every line under it that isn't blank, whatever faults that line has of its own. Each rejection names the first column, in the order above, that the header needs and lacks, or repeats, or misspells if it's optional, as in `psychro: rejected line 5: "temperature_c" isn't in the header`. The run goes on, and exits with 1.
 
 A bad first header stops the run with 2.
 
@@ -104,7 +104,7 @@ A bad first header stops the run with 2.
 - **Not every header is recognized.** One with fewer than two of the names isn't, and nor is one that isn't well-formed CSV. It's rejected as a bad reading, whatever it misspells, and the lines under it are read by the header before it, which can give wrong rows with no flag. A header whose other columns are named like a time, numbers and sensor models could even be a usable reading, and then it gets a row and no rejection.
 - **Each joined file must end with a line ending.** Otherwise its last line runs into the next file's header, and that reading is lost. The line usually becomes a bad header, so the next file is rejected too. If it still has all the names that it needs, it gets no rejection itself, though the lines under it have too few cells. If the header began with a quote, the line may not be well-formed CSV, and then it isn't recognized.
 - **A last line with no line ending is trusted,** so a file that was cut short can go unnoticed. If its last column is a number, a humidity of 85 can be read as 8, with exit code 0.
-- **An uncertainty uses the slopes at the reading.** It leaves out the wet bulb's jump at freezing, and it's rough in very dry air.
+- **An uncertainty uses the slopes at the reading.** It leaves out the wet bulb's jump where it turns to ice, which is most of a degree in very dry air. It's only rough for a dew point when the humidity is about as small as its tolerance.
 
 ## The method
 Saturation pressure follows Sonntag (1990), over ice below 0 °C and over water from there up. So below freezing the dew point is the frost point, the bulb is an ice bulb, and humidity is taken as relative to ice. For a sensor that says `water`, it's taken by the formula over water at every temperature. The wet bulb follows the WMO's equation for a ventilated psychrometer. Newton's method solves for both.
