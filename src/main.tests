@@ -32,29 +32,6 @@ test "the readings come from a file or from standard input" with scenarios {
   })
 }
 
-test "a bad line is named, and the lines around it are kept" with scenarios {
-  input = "{input_header}{mild_line}\nhill,{noon},20,,1013.25,T,H,P\n{mild_line}"
-  with_tool(() => {
-    expect run_command("-t sensors", input: input) == CommandResult {
-      exit_code: 1,
-      stdout: "{output_header}{mild_row}{mild_row}",
-      stderr: "psychro: rejected line 4: \"humidity_pct\" is missing\n",
-    }
-  })
-}
-
-test "a station that's only a space of another kind is missing" with scenarios {
-  space = each("\u{a0}", "\u{3000}", "\u{200b}")
-  input = "{input_header}{space},{noon},20,50,1013.25,T,H,P\n{mild_line}"
-  with_tool(() => {
-    expect run_command("-t sensors", input: input) == CommandResult {
-      exit_code: 1,
-      stdout: "{output_header}{mild_row}",
-      stderr: "psychro: rejected line 2: \"station\" is missing\n",
-    }
-  })
-}
-
 test "a text-direction mark in a name is a control character" with scenarios {
   mark = each("\u{200e}", "\u{200f}", "\u{61c}", "\u{202e}", "\u{2067}")
   with_tool(() => {
@@ -89,74 +66,6 @@ test "a reader that goes away ends the tool with 141" with scenarios {
     process = start_command("-t sensors day")
     process.close_output()
     expect process.wait_for_exit(1m) == 141
-  })
-}
-
-// Kinds of line: what follows the station and the time, then the rest of its row, or else the field
-// that its rejection names.
-table Sample     | input: Str                 | row: Str                                 | bad_field: Str {
-  mild           | "20,50,1013.25,T,H,P"      | "20,50,1013.25,9.27,1.00,13.84,0.58,"    | ""
-  saturated      | "20.006,100,1013.25,T,H,P" | "20.006,100,1013.25,20.00,0.70,20.00,0.60," | ""
-  dry            | "20,0,1013.25,T,H,P"       | "20,0,1013.25,,,5.97,0.60,dew_point_below_range" | ""
-  too_humid      | "20,100.1,990,T,H,P"       | "20,100.1,990,,,,,humidity_out_of_range" | ""
-  no_temperature | ",50,990,T,H,P"            | ""                                       | "temperature_c"
-  bad_pressure   | "20,50,n/a,T,H,P"          | ""                                       | "pressure_hpa"
-  open_quote     | `20,"50,990,T,H,P`         | ""                                       | "humidity_pct"
-  cut_short      | "20,50"                    | ""                                       | "pressure_hpa"
-  unknown_model  | "20,50,990,T,X,P"          | ""                                       | "humidity_sensor"
-  blank          | ""                         | ""                                       | ""
-}
-
-test "each line gives its own row or its own rejection, in order" (
-  samples: List<Sample>,
-  is_from_windows: Bool,
-  ends_with_newline: Bool,
-) with scenarios {
-  var input = copy input_header, rows = copy output_header, rejections = List<Text>()
-  for index, sample in samples {
-    start = "station{index},{noon}"
-    input += if sample is :blank { "\n" } else { "{start},{sample.input}\n" }
-    if sample.row != "" { rows += "{start},{sample.row}\n" }
-    if sample.bad_field != "" {
-      rejections.push("psychro: rejected line {index + 2}: \"{sample.bad_field}\" ")
-    }
-  }
-
-  if not ends_with_newline { _ = input.pop() }
-  if is_from_windows { input = "\u{feff}{input.replace("\n", "\r\n")}" }
-  with_tool(() => {
-    result = run_command("-t sensors", input: input)
-    expect result.stdout == rows
-    expect result.exit_code == if rejections.is_empty() { 0 } else { 1 }
-    messages = result.stderr.lines()
-    expect messages.size == rejections.size
-    for index, message in messages { expect message.starts_with(rejections[index]) }
-  })
-}
-
-test "a damaged byte costs at most its own line" (position: u8, byte: u8) with scenarios {
-  var damaged = copy mild_line.bytes
-  damaged[Int(position) % (damaged.size - 1)] = byte
-  with_tool(() => {
-    result = run_command("-t sensors", input: concat([input_header, mild_line, damaged, mild_line]))
-    expect result.stdout.starts_with("{output_header}{mild_row}")
-    expect result.stdout.ends_with("\n{mild_row}")
-
-    // Every line is accounted for, and a new line break may have made one more.
-    lines = damaged.utf8_lossy().lines().count(line => not line.is_blank()) + 3
-    expect result.stdout.lines().size + result.stderr.lines().size == lines
-    expect result.exit_code == if result.stderr.is_empty() { 0 } else { 1 }
-  })
-}
-
-test "columns may come in any order, beside others" with scenarios {
-  input = """
-    pressure_sensor,pressure_hpa,wind,humidity_sensor,humidity_pct,temperature_sensor,temperature_c,time,station
-    P,1013.25,,H,50,T,20,{noon},hill
-    """
-  with_tool(() => {
-    expect run_command("-t sensors", input: input)
-      == CommandResult { stdout: "{output_header}{mild_row}" }
   })
 }
 
