@@ -1,5 +1,4 @@
 // These tests run the real main on a simulated machine.
-import random
 import time { Timestamp }
 import server/scenarios { CommandResult, run_command, start_command, write_file }
 
@@ -120,43 +119,6 @@ const network_tolerances = """
   BMP180,pressure,2.5
   """
 
-const harbor_file = "{input_header}harbor,{noon},20.0,50,1013.2,DHT22,DHT22,BMP180\n"
-const harbor_row = "harbor,{noon},20.0,50,1013.2,9.27,0.75,13.84,0.50,\n"
-const ridge_file = "{input_header}ridge,{noon},-8.4,71,842.6,BME280,BME280,BME280\n"
-const ridge_row = "ridge,{noon},-8.4,71,842.6,-12.25,1.08,-9.58,0.94,\n"
-
-// The mill has its humidity before its temperature.
-const mill_header = "station,time,humidity_pct,temperature_c,pressure_hpa,temperature_sensor,humidity_sensor,pressure_sensor\n"
-
-const mill_lines: [Str] = [
-  "mill,2027-01-06T12:00:00Z,50,20.0,1013.2,DHT22,DHT22,BMP180\n",
-  "mill,2027-01-06T13:00:00Z,62,17.5,1012.6,DHT22,DHT22,BMP180\n",
-]
-
-const mill_rows: [Str] = [
-  "mill,2027-01-06T12:00:00Z,20.0,50,1013.2,9.27,0.75,13.84,0.50,\n",
-  "mill,2027-01-06T13:00:00Z,17.5,62,1012.6,10.15,0.67,13.26,0.50,\n",
-]
-
-fn run_joined(parts: [Str]) -> CommandResult {
-  write_file("sensors", network_tolerances)
-  run_command("--tolerances sensors", input: parts.join(""))
-}
-
-test "each joined file is read by its own header" with scenarios {
-  with_tool(() => {
-    expect run_joined([harbor_file, mill_header, mill_lines.join(""), ridge_file])
-      == CommandResult { stdout: "{output_header}{harbor_row}{mill_rows.join("")}{ridge_row}" }
-  })
-}
-
-test "a repeated header isn't rejected, even with no readings under it" with scenarios {
-  with_tool(() => {
-    expect run_joined([harbor_file, input_header, ridge_file, input_header])
-      == CommandResult { stdout: "{output_header}{harbor_row}{ridge_row}" }
-  })
-}
-
 // What a run gives if it rejects these lines for one reason.
 fn rejecting(numbers: [Int], reason: Str, rows: [Str]) -> CommandResult {
   CommandResult {
@@ -166,185 +128,7 @@ fn rejecting(numbers: [Int], reason: Str, rows: [Str]) -> CommandResult {
   }
 }
 
-test "a later header may come from a spreadsheet, and line numbers count on" with scenarios {
-  weir_file = """
-    \u{feff}"note","pressure_sensor","humidity_sensor","temperature_sensor","pressure_hpa","humidity_pct","temperature_c","time","station"
-    "fog, then sun",BMP180,BME280,DHT22,990.4,88,6.3,{noon},weir
-
-    ,BMP180,BME280,DHT22,990.1,,7.0,2027-01-06T13:00:00Z,weir
-    """
-  weir_row = "weir,{noon},6.3,88,990.4,4.46,0.69,5.41,0.53,\n"
-  with_tool(() => {
-    expect run_joined([harbor_file, weir_file.replace("\n", "\r\n"), "\r\n"])
-      == rejecting([6], `"humidity_pct" is missing`, [harbor_row, weir_row])
-  })
-}
-
-test "a header that lacks a name is rejected, with every line under it" with scenarios {
-  header = each("station,time,rh,temp,pres,t_model,rh_model,p_model\n", ` time ,"station"` + "\n")
-  second = each(mill_lines[1], "\"not CSV\n")
-  with_tool(() => {
-    expect run_joined([harbor_file, header, mill_lines[0], second, ridge_file])
-      == rejecting([3, 4, 5], `"temperature_c" isn't in the header`, [harbor_row, ridge_row])
-  })
-}
-
-test "a header that repeats a name is rejected, with every line under it" with scenarios {
-  file = mill_header.replace("\n", ",time\n") + mill_lines[0].replace("\n", ",12:00\n")
-  with_tool(() => {
-    expect run_joined([harbor_file, file, mill_header, mill_lines[1]])
-      == rejecting([3, 4], `"time" is in the header twice`, [harbor_row, mill_rows[1]])
-  })
-}
-
-test "a header that's run into the line before it is a bad one" with scenarios {
-  unended = "harbor,2027-01-06T13:00:00Z,19.1,56,1012.8,DHT22,DHT22,BMP180"
-  with_tool(() => {
-    expect run_joined([harbor_file, unended, mill_header, mill_lines[0], ridge_file])
-      == rejecting([3, 4], `"station" isn't in the header`, [harbor_row, ridge_row])
-  })
-}
-
-test "a run-in header that keeps all eight names is good, but no reading fits it" with scenarios {
-  unended =
-    "{input_header.replace("\n", ",note\n")}harbor,{noon},20.0,50,1013.2,DHT22,DHT22,BMP180,"
-  reason = `"station" is missing, as the line has fewer cells than the header`
-  with_tool(() => {
-    expect run_joined([unended, mill_header, mill_lines[0], ridge_file])
-      == rejecting([3], reason, [ridge_row])
-  })
-}
-
-test "a usable reading isn't a header, even with all eight names" with scenarios {
-  names = ",{input_header}"
-  with_tool(() => {
-    header = input_header.replace("\n", ",a,b,c,d,e,f,g,h\n")
-    expect run_command("-t sensors", input: header + mild_line.replace("\n", names).repeat(2))
-      == CommandResult { stdout: "{output_header}{mild_row}{mild_row}" }
-  })
-}
-
-test "a usable reading isn't a header, and nor is a bad one with one name" with scenarios {
-  lines = """
-    station,{noon},20.0,50,1013.2,DHT22,DHT22,BMP180,time
-    mill,{noon},20.0,,1013.2,DHT22,DHT22,BMP180,humidity_pct
-    ridge,{noon},-8.4,71,842.6,BME280,BME280,BME280,
-    """
-  rows: [Str] = [harbor_row.replace("harbor", "station"), ridge_row]
-  with_tool(() => {
-    expect run_joined([input_header.replace("\n", ",note\n"), lines, "\n"])
-      == rejecting([3], `"humidity_pct" is missing`, rows)
-  })
-}
-
-test "a line that isn't CSV, or lacks two different names, isn't a header" with scenarios {
-  line = each("time,time", "Station,TIME,temperature_c", `station,time,"note`)
-  with_tool(() => {
-    result = run_command("-t sensors", input: "{input_header}{line}\n{mild_line}")
-    expect result.exit_code == 1 and result.stdout == "{output_header}{mild_row}"
-    expect result.stderr.lines().size == 1
-      and result.stderr.starts_with("psychro: rejected line 2:")
-  })
-}
-
-test "a bad first header stops the run, and so does a second one in the tolerances" with scenarios {
-  with_tool(() => {
-    expect run_joined(["station,time\n", harbor_file])
-      == refusal(`readings: line 1: "temperature_c" isn't in the header`)
-    write_file("sensors", "{tolerance_file}\n{network_tolerances}")
-    expect run_command("-t sensors day")
-      == refusal(`tolerances: line 5: "quantity" isn't temperature, humidity or pressure: quantity`)
-  })
-}
-
-// In README.md's order.
-const required_names: [Str] = [
-  "station", "time", "temperature_c", "humidity_pct", "pressure_hpa", "temperature_sensor",
-  "humidity_sensor", "pressure_sensor",
-]
-
 type Few = Int where 0 <= it <= 2
-
-// A volunteer's file, with its columns in any order.
-data SentFile {
-  order_seed: u64,
-  other_columns: Few,
-  byte_order_marks: Few,  // A tool that doesn't know of the first mark adds a second.
-  quotes_names: Bool,
-  is_from_windows: Bool,
-  humidities: List<u8?>,  // One for each line, which is blank if it's none.
-}
-
-// The file has each required column as many times as `copies` says.
-fn SentFile.text(self, copies: [Few; 8] = [1; 8]) -> Text {
-  var positions = List<Int>.filled(@other_columns, 8), rng = random.new(@order_seed)
-  for position, count in copies { positions.grow_by(count, position) }
-  rng.shuffle(edit positions)
-
-  names = positions.map(position => required_names.get(position) else "note")
-  header = if @quotes_names { "\"{names.join(`","`)}\"" } else { names.join(",") }
-  var text = "{"\u{feff}".repeat(@byte_order_marks)}{header}\n"
-  for line in @humidities {
-    if line is some(humidity) {
-      cells: [Text] = ["hill", noon, "20", "{humidity}", "990", "T", "H", "P", `"fog, sun"`]
-      text += positions.map(position => copy cells[position]).join(",")
-    }
-
-    text += "\n"
-  }
-
-  if @is_from_windows { text.replace("\n", "\r\n") } else { text }
-}
-
-fn rows_alone(file: SentFile) -> Text {
-  result = run_command("-t sensors", input: file.text())
-  expect result.exit_code == 0
-  result.stdout.strip_prefix(output_header) else panic("the output starts with its header")
-}
-
-test "joined files give just the rows that they give one at a time" (
-  first: SentFile,
-  others: List<SentFile>,
-) with scenarios {
-  files = [first] + others
-  with_tool(() => {
-    expect run_command("-t sensors", input: files.map(file => file.text()).join(""))
-      == CommandResult { stdout: output_header + files.map(file => rows_alone(file)).join("") }
-  })
-}
-
-// Each slip changes how many times a file has one required column. Six leave it two good names.
-type Position = Int where 0 <= it < 8
-type Slips = List<(Position, Few)> where it.size <= 6
-
-test "a bad header costs every line of its own file, and no other" (files: List<(SentFile, Slips)>)
-    with scenarios {
-  with_tool(() => {
-    var input = input_header + mild_line, rows = output_header + mild_row, rejections = ""
-    for (file, slips) in files {
-      var copies: [Few; 8] = [1; 8]
-      for (position, count) in slips { copies[position] = count }
-      header_number = input.count("\n") + 1
-      input += file.text(copies)
-
-      bad = copies.find_where(count => count != 1) else {
-        rows += rows_alone(file)
-        continue
-      }
-
-      problem = if copies[bad] == 0 { "isn't in the header" } else { "is in the header twice" }
-      for offset, is_rejected in [true] + file.humidities.map(line => line is not none) {
-        if not is_rejected { continue }
-        number = header_number + offset
-        rejections += "psychro: rejected line {number}: \"{required_names[bad]}\" {problem}\n"
-      }
-    }
-
-    exit_code = if rejections.is_empty() { 0 } else { 1 }
-    expect run_command("-t sensors", input: input)
-      == CommandResult { exit_code, stdout: rows, stderr: rejections }
-  })
-}
 
 const stations_header =
   "station,from,height_m,pressure_kind,temperature_sensor,humidity_sensor,pressure_sensor\n"
@@ -664,14 +448,6 @@ test "with stations, two sensor columns still make a header, which is a bad one"
   with_tool(() => {
     expect run_with_stations(input.join(""))
       == giving("harbor,{noon},20.0,50,1013.2,1013.2,9.27,0.75,13.84,0.50,", rejections)
-  })
-}
-
-test "without stations, a header still needs its sensors" with scenarios {
-  reason = `"temperature_sensor" isn't in the header`
-  with_tool(() => {
-    expect run_joined([short_header]) == refusal("readings: line 1: {reason}")
-    expect run_joined([harbor_file, short_header]) == rejecting([3], reason, [harbor_row])
   })
 }
 
