@@ -72,3 +72,16 @@ pub const input_header = "station,time,temperature_c,humidity_pct,pressure_hpa,t
 pub const noon = "2027-01-06T12:00:00Z"
 pub const mild_line = "hill,{noon},20,50,1013.25,T,H,P\n"
 pub const mild_row = "hill,{noon},20,50,1013.25,9.27,1.00,13.84,0.58,\n"
+
+// With a list of stations, the readings needn't name their sensors.
+pub const short_header = "station,time,temperature_c,humidity_pct,pressure_hpa\n"
+
+pub const stations_header =
+  "station,from,height_m,pressure_kind,temperature_sensor,humidity_sensor,pressure_sensor\n"
+
+pub const usual_stations = stations_header + """
+  harbor,2026-01-01T00:00:00Z,4,station,DHT22,DHT22,BMP180
+  mesa,2026-06-01T00:00:00Z,1500,sea_level,DHT22,DHT22,BMP180
+  ridge,2026-03-15T00:00:00Z,1480,station,BME280,BME280,BME280
+
+  """

@@ -2,7 +2,8 @@
 import random
 import server/scenarios
 import ./helpers {
-  Rejection, input_header, mild_line, mild_row, noon, output, refusal, run, usual_tolerances,
+  Rejection, input_header, mild_line, mild_row, noon, output, refusal, run, short_header,
+  usual_tolerances,
 }
 
 const harbor_file = "{input_header}harbor,{noon},20.0,50,1013.2,DHT22,DHT22,BMP180\n"
@@ -107,7 +108,6 @@ test "a bad first header stops the run, and so does a second one in the toleranc
 }
 
 test "without stations, a header still needs its sensors" with scenarios {
-  short_header = "station,time,temperature_c,humidity_pct,pressure_hpa\n"
   reason = `"temperature_sensor" isn't in the header`
   expect run(short_header) == refusal("readings: line 1: {reason}")
   expect run(harbor_file + short_header) == output(harbor_row, [(3, reason)])
