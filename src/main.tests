@@ -1,5 +1,4 @@
 // These tests run the real main on a simulated machine.
-import time { Timestamp }
 import server/scenarios { CommandResult, run_command, start_command, write_file }
 
 const tolerance_file = """
@@ -128,8 +127,6 @@ fn rejecting(numbers: [Int], reason: Str, rows: [Str]) -> CommandResult {
   }
 }
 
-type Few = Int where 0 <= it <= 2
-
 const stations_header =
   "station,from,height_m,pressure_kind,temperature_sensor,humidity_sensor,pressure_sensor\n"
 
@@ -158,112 +155,7 @@ fn giving(rows: Str, rejections: [Str] = []) -> CommandResult {
   }
 }
 
-type Hour = Int where 0 <= it <= 6
-type Offset = Int where -1439 <= it <= 1439
-type Height = Int where -500 <= it <= 9000
-type Temperature = Int where -105 <= it <= 60
 type Humidity = Int where 0 <= it <= 105
-type PressureTenths = Int where 0 <= it <= 12_000
-
-// There are few stations and hours, so that readings often tie with setups.
-data Stamp { station: Few, hour: Hour, offset: Offset }
-data SentSetup { stamp: Stamp, height: Height, is_sea_level: Bool, models: [Model; 3] }
-
-data SentReading {
-  stamp: Stamp,
-  temperature: Temperature,
-  humidity: Humidity,
-  pressure_tenths: PressureTenths,
-  models: [Model?; 3],
-}
-
-fn Stamp.cells(self) -> Text {
-  time = Timestamp.of(Moment.from_seconds(1_798_761_600 + 3600 * @hour))
-  "s{@station},{time.format_with_offset(@offset)}"
-}
-
-fn SentSetup.line(self) -> Text {
-  kind = if @is_sea_level { "sea_level" } else { "station" }
-  "{@stamp.cells()},{@height},{kind},{@models.map(model => model.name).join(",")}\n"
-}
-
-fn SentReading.pressure(self) -> F64 { F64(@pressure_tenths) / 10.0 }
-
-fn SentReading.observed(self, pressure: F64) -> Text {
-  "{@stamp.cells()},{@temperature},{@humidity},{pressure}"
-}
-
-const lettered_tolerances = """
-  model,quantity,tolerance,relative_to
-  a,temperature,0.2,water
-  b,temperature,0.5,
-  c,temperature,1,
-  a,humidity,1,
-  b,humidity,3,water
-  c,humidity,5,ice
-  a,pressure,1,
-  b,pressure,100,ice
-  c,pressure,300,water
-  """
-
-// Works out a row by the ticket's words. Its values come from a run without the option.
-fn row_by_hand(reading: SentReading, setup: SentSetup) -> Text {
-  written = reading.pressure()
-  factor = (1.0 - F64(setup.height) / 44330.0).pow(5.255)
-  (at_station, at_sea_level) = if setup.is_sea_level {
-    (written * factor, written)
-  } else {
-    (written, written / factor)
-  }
-
-  models = List.filled_by(3, i => (reading.models[i] else setup.models[i]).name).join(",")
-  plain = run_command("-t sensors", input: "{input_header}{reading.observed(at_station)},{models}")
-  cells = plain.stdout.lines()[1].split(',').list()
-
-  var flags = cells[9].words().list(), shown = ""
-  if not cells[9].contains("_out_of_range") {
-    shown = if setup.is_sea_level { at_station.to_fixed(2) } else { "{written}" }
-    if at_sea_level < 870.0 or at_sea_level > 1090.0 {
-      flags.insert(flags.count(flag => flag.starts_with("unusual_")), "unusual_for_height")
-    }
-  }
-
-  "{reading.observed(written)},{shown},{cells[5..9].join(",")},{flags.join(" ")}\n"
-}
-
-test "a reading gets what it would if its setup had been written in by hand" (
-  drawn: List<SentSetup>,
-  readings: List<SentReading>,
-) with scenarios {
-  setups = Map.of(drawn, setup => ((setup.stamp.station, setup.stamp.hour), setup)).values()
-  with_tool(() => {
-    write_file("sensors", lettered_tolerances)
-    var input = copy input_header, rows = copy wide_output_header, rejections = ""
-    for index, reading in readings {
-      models = reading.models.map(model => model?.name else "").join(",")
-      input += "{reading.observed(reading.pressure())},{models}\n"
-
-      own = setups.filter(setup => setup.stamp.station == reading.stamp.station)
-      begun = own.filter(setup => setup.stamp.hour <= reading.stamp.hour)
-      if begun.max_by(setup => setup.stamp.hour) is some(setup) {
-        rows += row_by_hand(reading, setup)
-      } else if own.is_empty() {
-        rejections += "psychro: rejected line {index + 2}: \"station\" isn't in the stations\n"
-      } else {
-        reason = `"time" is before the station's first setup`
-        rejections += "psychro: rejected line {index + 2}: {reason}\n"
-      }
-    }
-
-    exit_code = if rejections.is_empty() { 0 } else { 1 }
-    for order in [setups, setups.reversed()] {
-      write_file("stations", stations_header + order.map(setup => setup.line()).join(""))
-      expect run_command("-t sensors -s stations", input: input)
-        == CommandResult { exit_code, stdout: rows, stderr: rejections }
-    }
-  })
-}
-
 const water_tolerances = """
   model,quantity,tolerance,relative_to
   DHT22,temperature,0.5,
@@ -277,154 +169,6 @@ const water_tolerances = """
 fn run_with_tolerances(tolerances: Str, lines: Str = "") -> CommandResult {
   write_file("sensors", tolerances)
   run_command("-t sensors", input: input_header + lines)
-}
-
-test "a bad relative_to stops the run, and so does a second such column" with scenarios {
-  line = "harbor,2027-01-06T01:00:00Z,20.0,50,1013.2,DHT22,DHT22,BMP180\n"
-  negative = "relative_to,model,quantity,tolerance\nsteam,SHT31,humidity,-2\n"
-  twice = "model,quantity,tolerance,relative_to,relative_to\nSHT31,humidity,2,water,water\n"
-  with_tool(() => {
-    expect run_with_tolerances(water_tolerances.replace("water", "Water"), line)
-      == refusal(`tolerances: line 5: "relative_to" isn't ice or water: Water`)
-    expect run_with_tolerances(negative) == refusal(`tolerances: line 2: "tolerance" is negative`)
-    expect run_with_tolerances(twice)
-      == refusal(`tolerances: line 1: "relative_to" is in the header twice`)
-  })
-}
-
-fn printing(rows: Str) -> CommandResult { CommandResult { stdout: "{output_header}{rows}\n" } }
-
-test "a humidity is taken the way that its own sensor's model says" with scenarios {
-  lines = """
-    ridge,2027-01-06T01:00:00Z,-10.0,70,842.6,SHT31,SHT31,BMP180
-    ridge,2027-01-06T02:00:00Z,-10.0,70,842.6,SHT31,DHT22,BMP180
-    ridge,2027-01-06T03:00:00Z,-10.0,70,842.6,SHT31,BME280,BMP180
-    ridge,2027-01-06T04:00:00Z,-20.0,60,842.6,DHT22,SHT31,BMP180
-    """
-  rows = """
-    ridge,2027-01-06T01:00:00Z,-10.0,70,842.6,-12.89,0.41,-10.84,0.29,
-    ridge,2027-01-06T02:00:00Z,-10.0,70,842.6,-13.96,0.43,-11.11,0.29,
-    ridge,2027-01-06T03:00:00Z,-10.0,70,842.6,-13.96,0.55,-11.11,0.30,
-    ridge,2027-01-06T04:00:00Z,-20.0,60,842.6,-23.24,0.55,-20.48,0.48,
-    """
-  with_tool(() => {
-    expect run_with_tolerances(water_tolerances, lines) == printing(rows)
-  })
-}
-
-test "a sensor that says water only differs below freezing" with scenarios {
-  lines = """
-    harbor,2027-01-06T01:00:00Z,20.0,50,1013.2,SHT31,SHT31,BMP180
-    harbor,2027-01-06T02:00:00Z,0.0,60,1013.2,SHT31,SHT31,BMP180
-    harbor,2027-01-06T03:00:00Z,2.0,40,1013.2,SHT31,SHT31,BMP180
-    harbor,2027-01-06T04:00:00Z,-0.5,62,1013.2,SHT31,SHT31,BMP180
-    harbor,2027-01-06T05:00:00Z,-10.0,0,1013.2,SHT31,SHT31,BMP180
-    harbor,2027-01-06T06:00:00Z,-10.0,-1,1013.2,SHT31,SHT31,BMP180
-    """
-  rows = """
-    harbor,2027-01-06T01:00:00Z,20.0,50,1013.2,9.27,0.65,13.84,0.37,
-    harbor,2027-01-06T02:00:00Z,0.0,60,1013.2,-6.06,0.46,-2.34,0.28,
-    harbor,2027-01-06T03:00:00Z,2.0,40,1013.2,-9.06,0.62,-2.02,0.27,
-    harbor,2027-01-06T04:00:00Z,-0.5,62,1013.2,-6.11,0.45,-2.65,0.28,
-    harbor,2027-01-06T05:00:00Z,-10.0,0,1013.2,,,-13.31,0.24,dew_point_below_range
-    harbor,2027-01-06T06:00:00Z,-10.0,-1,1013.2,,,,,humidity_out_of_range
-    """
-  with_tool(() => {
-    expect run_with_tolerances(water_tolerances, lines) == printing(rows)
-  })
-}
-
-test "with stations, the sensor that gives the tolerance says ice or water" with scenarios {
-  stations = """
-    mesa,2026-06-01T00:00:00Z,1500,sea_level,DHT22,DHT22,BMP180
-    mesa,2027-01-06T02:00:00Z,1500,sea_level,DHT22,SHT31,BMP180
-    """
-  input = """
-    station,time,temperature_c,humidity_pct,pressure_hpa,humidity_sensor
-    mesa,2027-01-06T00:00:00Z,-15.0,55,1013.2,
-    mesa,2027-01-06T01:00:00Z,-15.0,55,1013.2,SHT31
-    mesa,2027-01-06T02:00:00Z,-15.0,55,1013.2,
-    mesa,2027-01-06T03:00:00Z,-15.0,55,1013.2,DHT22
-    """
-  rows = """
-    mesa,2027-01-06T00:00:00Z,-15.0,55,1013.2,845.54,-21.32,0.61,-16.18,0.46,
-    mesa,2027-01-06T01:00:00Z,-15.0,55,1013.2,845.54,-19.80,0.57,-15.95,0.46,
-    mesa,2027-01-06T02:00:00Z,-15.0,55,1013.2,845.54,-19.80,0.57,-15.95,0.46,
-    mesa,2027-01-06T03:00:00Z,-15.0,55,1013.2,845.54,-21.32,0.61,-16.18,0.46,
-    """
-  with_tool(() => {
-    write_file("sensors", water_tolerances)
-    write_file("stations", stations_header + stations)
-    expect run_command("-t sensors -s stations", input: input) == giving(rows)
-  })
-}
-
-test "relative_to may be in any column, and only counts on a humidity's line" with scenarios {
-  tolerances = """
-    relative_to,model,quantity,tolerance
-    water,DHT22,temperature,0.5
-    ,DHT22,humidity,2
-    ice,SHT31,temperature,0.3
-     water ,SHT31,humidity,2
-    n/a,BMP180,pressure,2.5
-    """
-  lines = """
-    mill,2027-01-06T01:00:00Z,-5.0,75,990.0,DHT22,DHT22,BMP180
-    mill,2027-01-06T02:00:00Z,-5.0,75,990.0,SHT31,SHT31,BMP180
-    """
-  rows = """
-    mill,2027-01-06T01:00:00Z,-5.0,75,990.0,-8.32,0.57,-6.12,0.48,
-    mill,2027-01-06T02:00:00Z,-5.0,75,990.0,-7.77,0.40,-5.95,0.29,
-    """
-  with_tool(() => {
-    expect run_with_tolerances(tolerances, lines) == printing(rows)
-  })
-}
-
-// At -10 °C, saturation over ice is 90.7 percent of that over water.
-test "air that's above saturation over ice gets a flag, and no values" with scenarios {
-  lines = """
-    fog,{noon},-10.0,90.6,842.6,SHT31,SHT31,BMP180
-    fog,{noon},-10.0,90.8,842.6,SHT31,SHT31,BMP180
-    fog,{noon},-10.0,100,84.26,SHT31,SHT31,BMP180
-    fog,{noon},-10.0,100.1,842.6,SHT31,SHT31,BMP180
-    fog,{noon},-10.0,100,842.6,SHT31,DHT22,BMP180
-    fog,{noon},-0.001,100,842.6,SHT31,SHT31,BMP180
-    fog,{noon},-0.0,100,842.6,SHT31,SHT31,BMP180
-    """
-  rows = """
-    fog,{noon},-10.0,90.6,842.6,-10.01,0.36,-10.00,0.30,
-    fog,{noon},-10.0,90.8,842.6,,,,,above_ice_saturation
-    fog,{noon},-10.0,100,84.26,,,,,unusual_pressure above_ice_saturation
-    fog,{noon},-10.0,100.1,842.6,,,,,humidity_out_of_range
-    fog,{noon},-10.0,100,842.6,-10.00,0.38,-10.00,0.31,
-    fog,{noon},-0.001,100,842.6,,,,,above_ice_saturation
-    fog,{noon},-0.0,100,842.6,0.00,0.41,0.00,0.32,
-    """
-  with_tool(() => {
-    expect run_with_tolerances(water_tolerances, lines) == printing(rows)
-  })
-}
-
-test "the column changes only the rows below freezing whose humidity sensor says water" (
-  readings: List<(SentReading, [Model; 3])>,
-) with scenarios {
-  var lines = ""
-  for (reading, models) in readings {
-    lines += "{reading.observed(reading.pressure())},{models.map(model => model.name).join(",")}\n"
-  }
-
-  without_column = lettered_tolerances.lines().map(line => line.cut_last(',').0).join("\n")
-  with_tool(() => {
-    before = run_with_tolerances(without_column, lines).stdout
-    after = run_with_tolerances(lettered_tolerances, lines).stdout
-    expect before.lines().size == readings.size + 1 and after.lines().size == readings.size + 1
-    for index, (reading, models) in readings {
-      if reading.temperature >= 0 or models[1] is not :b {
-        expect after.lines()[index + 1] == before.lines()[index + 1]
-      }
-    }
-  })
 }
 
 test "a misspelled relative_to stops the run" with scenarios {

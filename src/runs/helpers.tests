@@ -67,6 +67,16 @@ pub const usual_tolerances = """
   BMP180,pressure,2.5
   """
 
+pub const water_tolerances = """
+  model,quantity,tolerance,relative_to
+  DHT22,temperature,0.5,
+  DHT22,humidity,2,
+  SHT31,temperature,0.3,
+  SHT31,humidity,2,water
+  BME280,humidity,3,ice
+  BMP180,pressure,2.5,
+  """
+
 pub const input_header = "station,time,temperature_c,humidity_pct,pressure_hpa,temperature_sensor,humidity_sensor,pressure_sensor\n"
 
 pub const noon = "2027-01-06T12:00:00Z"
