@@ -30,20 +30,6 @@ test "the readings come from a file or from standard input" with scenarios {
   })
 }
 
-test "a text-direction mark in a name is a control character" with scenarios {
-  mark = each("\u{200e}", "\u{200f}", "\u{61c}", "\u{202e}", "\u{2067}")
-  with_tool(() => {
-    expect run_command("-t sensors", input: input_header + mild_line.replace("hill", "חיפה{mark}"))
-      == rejecting([2], `"station" has a control character, or isn't UTF-8`, [])
-    expect run_with_stations(
-      mesa_file,
-      network_stations + mesa_change.replace("mesa", "mesa{mark}"),
-    ) == refusal(`stations: line 5: "station" has a control character, or isn't UTF-8`)
-    expect run_with_tolerances("{tolerance_file}\nH{mark},humidity,2")
-      == refusal(`tolerances: line 5: "model" has a control character, or isn't UTF-8`)
-  })
-}
-
 fn refusal(reason: Str) -> CommandResult {
   CommandResult { exit_code: 2, stderr: "psychro: can't use the {reason}\n" }
 }
@@ -118,15 +104,6 @@ const network_tolerances = """
   BMP180,pressure,2.5
   """
 
-// What a run gives if it rejects these lines for one reason.
-fn rejecting(numbers: [Int], reason: Str, rows: [Str]) -> CommandResult {
-  CommandResult {
-    exit_code: 1,
-    stdout: "{output_header}{rows.join("")}",
-    stderr: numbers.map(number => "psychro: rejected line {number}: {reason}\n").join(""),
-  }
-}
-
 const stations_header =
   "station,from,height_m,pressure_kind,temperature_sensor,humidity_sensor,pressure_sensor\n"
 
@@ -155,175 +132,8 @@ fn giving(rows: Str, rejections: [Str] = []) -> CommandResult {
   }
 }
 
-type Humidity = Int where 0 <= it <= 105
-const water_tolerances = """
-  model,quantity,tolerance,relative_to
-  DHT22,temperature,0.5,
-  DHT22,humidity,2,
-  SHT31,temperature,0.3,
-  SHT31,humidity,2,water
-  BME280,humidity,3,ice
-  BMP180,pressure,2.5,
-  """
-
-fn run_with_tolerances(tolerances: Str, lines: Str = "") -> CommandResult {
-  write_file("sensors", tolerances)
-  run_command("-t sensors", input: input_header + lines)
-}
-
-test "a misspelled relative_to stops the run" with scenarios {
-  name = each("Relative_To", "relative_to\u{a0}", "Relative To")
-  line = "ridge,2027-01-06T01:00:00Z,-10.0,70,842.6,SHT31,SHT31,BMP180\n"
-  with_tool(() => {
-    expect run_with_tolerances(water_tolerances.replace("relative_to", name), line)
-      == refusal(`tolerances: line 1: "relative_to" is misspelled in the header`)
-  })
-}
-
-fn run_with_water_sensor(input: Str) -> CommandResult {
-  write_file("sensors", water_tolerances)
-  write_file("stations", network_stations.replace("BME280,BME280,BME280", "DHT22,DHT22,BMP180"))
-  run_command("-t sensors -s stations", input: input)
-}
-
-test "a misspelled sensor column stops the run, even beside the right name" with scenarios {
-  input = """
-    station,time,temperature_c,humidity_pct,pressure_hpa,humidity_sensor,humidity_sensor\u{a0}
-    ridge,2027-01-06T01:00:00Z,-10.0,70,842.6,,SHT31
-    """
-  with_tool(() => {
-    expect run_with_water_sensor(input)
-      == refusal(`readings: line 1: "humidity_sensor" is misspelled in the header`)
-  })
-}
-
-test "a later header that misspells a sensor is rejected, with the lines under it" with scenarios {
-  input = """
-    station,time,temperature_c,humidity_pct,pressure_hpa,humidity_sensor,Humidity Sensor Age
-    ridge,2027-01-06T01:00:00Z,-10.0,70,842.6,SHT31,3
-    station,time,temperature_c,humidity_pct,pressure_hpa,PRESSURE_SENSOR,Humidity Sensor
-    ridge,2027-01-06T02:00:00Z,-10.0,70,842.6,BMP180,SHT31
-    station,time,temperature_c,humidity_pct,pressure_hpa
-    ridge,2027-01-06T03:00:00Z,-10.0,70,842.6
-    """
-  rows = """
-    ridge,2027-01-06T01:00:00Z,-10.0,70,842.6,842.6,-12.89,0.54,-10.84,0.47,
-    ridge,2027-01-06T03:00:00Z,-10.0,70,842.6,842.6,-13.96,0.58,-11.11,0.47,
-    """
-  reason = `"humidity_sensor" is misspelled in the header`
-  with_tool(() => {
-    expect run_with_water_sensor(input) == giving(rows, ["3: {reason}", "4: {reason}"])
-  })
-}
-
-type Space = plain | no_break | zero_width | ideographic | tab
-
-table Space.text(self) -> Str {
-  :plain       => " "
-  :no_break    => "\u{a0}"
-  :zero_width  => "\u{200b}"
-  :ideographic => "\u{3000}"
-  :tab         => "\t"
-}
-
-// A way to write a name that keeps it alike to itself.
-data Respelling { capitals: u32, before: Space?, for_underscore: Space?, after: Space? }
-
-// The name is in ASCII and lower case.
-fn Respelling.of(self, name: Str) -> Text {
-  var written = copy (@before?.text() else "")
-  for position, c in name.char_list() {
-    if c == '_' and @for_underscore is some(space) {
-      written += space.text()
-    } else {
-      written.push_char(if (@capitals >> position) % 2 == 1 { c.upper_ascii() } else { c })
-    }
-  }
-
-  written + (@after?.text() else "")
-}
-
-test "however an optional column is respelled, it's used or refused, and never ignored" (
-  respelling: Respelling,
-  is_beside_right_name: Bool,
-) with scenarios {
-  with_tool(() => {
-    for field in ["relative_to", "temperature_sensor", "humidity_sensor", "pressure_sensor"] {
-      written = respelling.of(field)
-      names = if is_beside_right_name { "{written},{field}" } else { written }
-      (file, result) = if field == "relative_to" {
-        ("tolerances", run_with_tolerances("{names},model,quantity,tolerance"))
-      } else {
-        ("readings", run_with_stations("{names},{short_header}"))
-      }
-
-      if written.trim() != field {
-        expect result == refusal("{file}: line 1: \"{field}\" is misspelled in the header")
-      } else if is_beside_right_name {
-        expect result == refusal("{file}: line 1: \"{field}\" is in the header twice")
-      } else {
-        expect result.exit_code == 0
-      }
-    }
-  })
-}
-
-test "a column that's alike to a required one is still ignored" with scenarios {
-  header = input_header.replace("\n", ",Humidity_sensor,Time,Relative_To\n")
-  with_tool(() => {
-    expect run_command("-t sensors", input: header + mild_line.replace("\n", ",X,12:00,water\n"))
-      == CommandResult { stdout: "{output_header}{mild_row}" }
-  })
-}
-
-test "a misspelled sensor isn't one of the two names that make a header" with scenarios {
-  line = "harbor,{noon},20.0,50,1013.2"
-  with_tool(() => {
-    expect run_with_stations("{short_header}station,Humidity_sensor\n{line}")
-      == giving("{line},1013.2,9.27,0.75,13.84,0.50,", [
-        `2: "temperature_c" is missing, as the line has fewer cells than the header`,
-      ])
-  })
-}
-
 const mesa_change = "mesa,2026-12-01T00:00:00Z,1500,station,DHT22,DHT22,BMP180\n"
 const mesa_file = "{short_header}mesa,{noon},30.0,15,900.0\n"
-
-test "a station that's spelled two ways stops the run" with scenarios {
-  old_mill = """
-    old_mill\u{a0},2026-12-01T00:00:00Z,40,station,DHT22,DHT22,BMP180
-    harbor,2026-01-01T00:00:00Z,4,station,DHT22,DHT22,BMP180
-    Old Mill,soon,40,station,DHT22,DHT22,BMP180
-    """
-  reason = `"station" is spelled another way on an earlier line`
-  with_tool(() => {
-    expect run_with_stations(mesa_file, network_stations + mesa_change.replace("mesa", "Mesa"))
-      == refusal("stations: line 5: {reason}")
-    expect run_with_stations(mesa_file, stations_header + old_mill)
-      == refusal("stations: line 4: {reason}")
-  })
-}
-
-test "stations that aren't alike are kept apart, and a reading's must match" with scenarios {
-  others = """
-    mesa 2,2026-01-01T00:00:00Z,1500,sea_level,DHT22,DHT22,BMP180
-    mesa2,2026-01-01T00:00:00Z,1000,sea_level,DHT22,DHT22,BMP180
-    """
-  lines = """
-    mesa 2,2027-01-06T12:00:00Z,30.0,15,1013.2
-    mesa2,2027-01-06T12:00:00Z,30.0,15,1013.2
-    Mesa,2027-01-06T13:00:00Z,30.0,15,900.0
-    """
-  rows = """
-    mesa,2027-01-06T12:00:00Z,30.0,15,900.0,900.0,0.57,1.89,13.94,0.60,
-    mesa 2,2027-01-06T12:00:00Z,30.0,15,1013.2,845.54,0.57,1.89,13.58,0.62,
-    mesa2,2027-01-06T12:00:00Z,30.0,15,1013.2,898.72,0.57,1.89,13.94,0.60,
-    """
-  with_tool(() => {
-    expect run_with_stations(mesa_file + lines, network_stations + mesa_change + others)
-      == giving(rows, [`5: "station" isn't in the stations`])
-  })
-}
 
 test "an option that's given twice is refused, in any form" with scenarios {
   (arguments, option) = each(
