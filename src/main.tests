@@ -32,6 +32,7 @@ test "an option that's given twice is refused, in any form" with scenarios {
     ("-s changes -t tolerances -s stations", "--stations"),
     ("-t tolerances --stations=stations -sstations", "--stations"),
     ("-t tolerances -t tolerances -s stations", "--tolerances"),
+    ("-t tolerances --tolerances=tolerances", "--tolerances"),
     ("--tolerances missing -s stations --tolerances tolerances", "--tolerances"),
     ("--tolerances=tolerances -s stations - -ttolerances", "--tolerances"),
   )

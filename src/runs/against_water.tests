@@ -1,7 +1,9 @@
 // A humidity sensor may report against water, by the tolerances' column relative_to.
 import server/scenarios
 import ./drawn { Model, SentReading, lettered_tolerances }
-import ./helpers { input_header, noon, output, refusal, run, stations_header, water_tolerances }
+import ./helpers {
+  input_header, noon, output, refusal, run, short_header, stations_header, water_tolerances,
+}
 
 test "a humidity is taken the way that its own sensor's model says" with scenarios {
   lines = """
@@ -82,6 +84,34 @@ test "with stations, the sensor that gives the tolerance says ice or water" with
     """
   expect run(input, tolerances: water_tolerances, stations: stations_header + stations)
     == output(rows, has_stations: true)
+}
+
+test "air above saturation over ice keeps its station pressure and its other flags" with scenarios {
+  stations = """
+    mesa,2026-06-01T00:00:00Z,1500,sea_level,SHT31,SHT31,BMP180
+    ridge,2026-03-15T00:00:00Z,1480,station,SHT31,SHT31,BMP180
+    """
+  lines = """
+    mesa,2027-01-06T01:00:00Z,-10.0,90.6,1013.2
+    mesa,2027-01-06T02:00:00Z,-10.0,90.8,1013.2
+    mesa,2027-01-06T03:00:00Z,-10.0,100.1,1013.2
+    mesa,2027-01-06T04:00:00Z,0.0,100,1013.2
+    ridge,2027-01-06T01:00:00Z,-5.0,98,1008.0
+    ridge,2027-01-06T02:00:00Z,-95.0,100,29.92
+    """
+  rows = """
+    mesa,2027-01-06T01:00:00Z,-10.0,90.6,1013.2,845.54,-10.01,0.36,-10.00,0.30,
+    mesa,2027-01-06T02:00:00Z,-10.0,90.8,1013.2,845.54,,,,,above_ice_saturation
+    mesa,2027-01-06T03:00:00Z,-10.0,100.1,1013.2,,,,,,humidity_out_of_range
+    mesa,2027-01-06T04:00:00Z,0.0,100,1013.2,845.54,0.00,0.41,0.00,0.32,
+    ridge,2027-01-06T01:00:00Z,-5.0,98,1008.0,1008.0,,,,,unusual_for_height above_ice_saturation
+    ridge,2027-01-06T02:00:00Z,-95.0,100,29.92,29.92,,,,,unusual_temperature unusual_pressure unusual_for_height above_ice_saturation
+    """
+  expect run(
+    short_header + lines,
+    tolerances: water_tolerances,
+    stations: stations_header + stations,
+  ) == output(rows, has_stations: true)
 }
 
 test "relative_to may be in any column, and only counts on a humidity's line" with scenarios {

@@ -1,6 +1,6 @@
 // Each line of the readings gets its own row or its own rejection.
 import server/scenarios
-import ./helpers { input_header, mild_line, mild_row, noon, output, run }
+import ./helpers { Rejection, input_header, mild_line, mild_row, noon, output, run }
 
 test "a bad line is named, and the lines around it are kept" with scenarios {
   expect run("{input_header}{mild_line}\nhill,{noon},20,,1013.25,T,H,P\n{mild_line}")
@@ -11,6 +11,44 @@ test "a station that's only a space of another kind is missing" with scenarios {
   space = each("\u{a0}", "\u{3000}", "\u{200b}")
   expect run("{input_header}{space},{noon},20,50,1013.25,T,H,P\n{mild_line}")
     == output(mild_row, [(2, `"station" is missing`)])
+}
+
+test "each kind of bad line has its own reason, and a blank one is only counted" with scenarios {
+  lines = """
+    \u{a0},2027-01-06T01:00:00Z,20.0,50,1013.2,DHT22,DHT22,BMP180
+    harbor,2027-02-30T12:00:00Z,20.0,50,1013.2,DHT22,DHT22,BMP180
+    harbor,2027-01-06T02:00:00Z,NaN,50,1013.2,DHT22,DHT22,BMP180
+    harbor,2027-01-06T03:00:00Z,20,0,50,1013.2,DHT22,DHT22,BMP180
+    harbor,2027-01-06T04:00:00Z,20.0,50
+
+    harbor\u{200f},2027-01-06T05:00:00Z,20.0,50,1013.2,DHT22,DHT22,BMP180
+    harbor,2027-01-06T06:00:00Z,20.0,50,1013.2,DHT22,DHT22,BMP180
+    """
+  row = "harbor,2027-01-06T06:00:00Z,20.0,50,1013.2,9.27,0.75,13.84,0.50,"
+  rejections: [Rejection] = [
+    (2, `"station" is missing`),
+    (3, `"time" isn't written like 2027-01-06T14:00:00Z: 2027-02-30T12:00:00Z`),
+    (4, `"temperature_c" isn't a number: NaN`),
+    (5, `"pressure_sensor" should be last, but the line has more cells than the header`),
+    (6, `"pressure_hpa" is missing, as the line has fewer cells than the header`),
+    (8, `"station" has a control character, or isn't UTF-8`),
+  ]
+
+  expect run(input_header + lines) == output(row, rejections)
+}
+
+test "a cell loses its spaces and quotes, and even an ignored one must be CSV" with scenarios {
+  lines = """
+    "Old Mill, \"\"north\"\"",2027-01-06T01:00:00Z,20.0,50,1013.2,DHT22,DHT22,BMP180,
+    weir,2027-01-06T02:00:00Z,6.3,88,990.4,DHT22,DHT22,BMP180,5" of snow
+     weir , 2027-01-06T03:00:00Z , +6.30 ,8.8e1,"990.4", DHT22 ,DHT22,BMP180,"5"" of snow"
+    """
+  rows = """
+    "Old Mill, \"\"north\"\"",2027-01-06T01:00:00Z,20.0,50,1013.2,9.27,0.75,13.84,0.50,
+    weir,2027-01-06T03:00:00Z,+6.30,8.8e1,990.4,4.46,0.59,5.41,0.51,
+    """
+  expect run(input_header.replace("\n", ",note\n") + lines)
+    == output(rows, [(3, `"note" can't be read, as an unquoted cell contains a quote`)])
 }
 
 test "columns may come in any order, beside others" with scenarios {

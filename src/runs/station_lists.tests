@@ -1,7 +1,8 @@
 // With a list of stations, a reading takes its sensors and its height from the setup in force.
 import server/scenarios
 import ./helpers {
-  Rejection, input_header, noon, output, refusal, run, short_header, usual_stations,
+  Rejection, input_header, noon, output, refusal, run, short_header, stations_header,
+  usual_stations, water_tolerances,
 }
 
 test "a reading takes its sensors and its height from the stations" with scenarios {
@@ -44,6 +45,33 @@ test "a setup is in force until the next, whatever the order and the offsets" wi
     weir,2027-01-06T12:00:00Z,17.5,62,1009.0,1009.0,10.15,1.06,13.26,0.91,
     """
   expect run(short_header + lines, stations: stations) == output(rows, has_stations: true)
+}
+
+test "a setup can start in a leap second, or a nanosecond after midnight" with scenarios {
+  stations = """
+    mill,2016-01-01T00:00:00Z,210,station,DHT22,DHT22,BMP180
+    mill,2016-12-31T23:59:60Z,210,sea_level,DHT22,DHT22,BMP180
+    mill,2017-01-01T00:00:00.000000001Z,620,sea_level,SHT31,SHT31,BMP180
+    """
+  lines = """
+    mill,2016-12-31T23:59:59.999999999Z,17.5,62,1002.6
+    mill,2016-12-31T18:59:60-05:00,17.5,62,1002.6
+    mill,2017-01-01T00:00:00Z,17.5,62,1002.6
+    mill,2017-01-01T00:00:00.0000000009Z,17.5,62,1002.6
+    mill,2017-01-01T00:00:00.000000001Z,17.5,62,1002.6
+    """
+  rows = """
+    mill,2016-12-31T23:59:59.999999999Z,17.5,62,1002.6,1002.6,10.15,0.67,13.25,0.50,
+    mill,2016-12-31T18:59:60-05:00,17.5,62,1002.6,977.89,10.15,0.67,13.20,0.50,
+    mill,2017-01-01T00:00:00Z,17.5,62,1002.6,977.89,10.15,0.67,13.20,0.50,
+    mill,2017-01-01T00:00:00.0000000009Z,17.5,62,1002.6,977.89,10.15,0.67,13.20,0.50,
+    mill,2017-01-01T00:00:00.000000001Z,17.5,62,1002.6,931.07,10.15,0.56,13.12,0.36,
+    """
+  expect run(
+    short_header + lines,
+    tolerances: water_tolerances,
+    stations: stations_header + stations,
+  ) == output(rows, has_stations: true)
 }
 
 test "a model on the line wins, sensor by sensor" with scenarios {
@@ -98,6 +126,12 @@ test "a station that isn't listed is rejected, even if it names its sensors" wit
 
   expect run(input_header + lines, stations: usual_stations)
     == output(rows, rejections, has_stations: true)
+}
+
+test "a list with only a header is good, and has no reading's station" with scenarios {
+  line = "harbor,2027-01-06T01:00:00Z,20.0,50,1013.2,DHT22,DHT22,BMP180\n"
+  expect run(input_header + line, stations: stations_header)
+    == output("", [(2, `"station" isn't in the stations`)], has_stations: true)
 }
 
 test "a reading that's too early is rejected, and so is a repeated sensor column" with scenarios {
@@ -185,4 +219,13 @@ test "the stations are checked after the tolerances, and before the readings" wi
   header = input_header.replace("\n", ",pressure_sensor,humidity_sensor\n")
   expect run(header, stations: usual_stations)
     == refusal(`readings: line 1: "humidity_sensor" is in the header twice`)
+}
+
+test "a bad line of the tolerances is named, though the stations are bad too" with scenarios {
+  expect run(
+    "{input_header}harbor,2027-01-06T01:00:00Z,20.0,50,1013.2,DHT22,DHT22,BMP180\n",
+    tolerances: "{water_tolerances}\n\nSHT31,humidity,3,steam\n",
+    stations: "station\n",
+    arguments: "-s stations -t tolerances",
+  ) == refusal(`tolerances: line 9: "model" already has a tolerance for this quantity`)
 }

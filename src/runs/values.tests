@@ -3,6 +3,29 @@ import server/scenarios
 import ./drawn { Model }
 import ./helpers { input_header, noon, output, run, short_header, usual_stations }
 
+test "air at saturation, at freezing or out of range gets the right values and flags"
+    with scenarios {
+  lines = """
+    harbor,2027-01-06T01:00:00Z,20.006,100,1013.2,DHT22,DHT22,BMP180
+    harbor,2027-01-06T02:00:00Z,-0.004,100,1013.2,DHT22,DHT22,BMP180
+    harbor,2027-01-06T03:00:00Z,5.0,35,1013.2,DHT22,DHT22,BMP180
+    harbor,2027-01-06T04:00:00Z,5.0,30,1013.2,DHT22,DHT22,BMP180
+    harbor,2027-01-06T05:00:00Z,0.0,100,1013.2,DHT22,DHT22,BMP180
+    harbor,2027-01-06T06:00:00Z,-100.0,50,1013.2,DHT22,DHT22,BMP180
+    harbor,2027-01-06T07:00:00Z,-127.0,255,0,DHT22,DHT22,BMP180
+    """
+  rows = """
+    harbor,2027-01-06T01:00:00Z,20.006,100,1013.2,20.00,0.60,20.00,0.55,
+    harbor,2027-01-06T02:00:00Z,-0.004,100,1013.2,-0.01,0.56,-0.01,0.51,
+    harbor,2027-01-06T03:00:00Z,5.0,35,1013.2,-8.17,0.76,0.23,0.42,
+    harbor,2027-01-06T04:00:00Z,5.0,30,1013.2,-9.92,0.85,-0.54,0.39,
+    harbor,2027-01-06T05:00:00Z,0.0,100,1013.2,0.00,0.57,0.00,0.51,
+    harbor,2027-01-06T06:00:00Z,-100.0,50,1013.2,,,,,unusual_temperature dew_point_below_range wet_bulb_below_range
+    harbor,2027-01-06T07:00:00Z,-127.0,255,0,,,,,temperature_out_of_range humidity_out_of_range pressure_out_of_range
+    """
+  expect run(input_header + lines) == output(rows)
+}
+
 test "a temperature that's too extreme for weather is flagged, but still used" with scenarios {
   lines = """
     harbor,2027-01-06T00:00:00Z,99.9,99.9,999.9
