@@ -5,7 +5,6 @@ import ./saturation { Phase }
 import ./stations { Setup, Stations }
 import ./tolerances { Quantity, Rating, Tolerances, is_listed }
 
-// What a station reported. Its row repeats these as they were written.
 pub const observed_columns: [Str] = [
   "station", "time", "temperature_c", "humidity_pct", "pressure_hpa",
 ]
@@ -31,8 +30,11 @@ pub fn Network.optional_columns(self) -> [Str] {
   if @has_stations() { sensor_columns } else { [] }
 }
 
+// What a station reported. Its row repeats these cells as they were written.
+pub data Observed { station: Text, time: Text, temperature: Text, humidity: Text, pressure: Text }
+
 pub data Reading {
-  observed: List<Text>,
+  observed: Observed,
   air: Air<F64>,  // As it was written, so its pressure may be the one at sea level.
   ratings: Air<Rating>,
   setup: Setup? = none,  // It's none if the run has no stations.
@@ -194,8 +196,11 @@ pub fn Reading.parse(record: Record, network: Network) -> Reading {
   }
 
   claim if succeeds {
-    result.observed.size == observed_columns.size
-      and every i, field in observed_columns { result.observed[i] == record.cell(field) }
+    result.observed.station == record.cell("station")
+      and result.observed.time == record.cell("time")
+      and result.observed.temperature == record.cell("temperature_c")
+      and result.observed.humidity == record.cell("humidity_pct")
+      and result.observed.pressure == record.cell("pressure_hpa")
   }
 
   setup = find_setup(record, network)
@@ -213,6 +218,13 @@ pub fn Reading.parse(record: Record, network: Network) -> Reading {
     pressure: rating_of(record, "pressure_sensor", :pressure, listed, usual?.pressure),
   }
 
-  observed = observed_columns.map(field => copy record.cell(field))
+  observed = Observed {
+    station: record.cell("station"),
+    time: record.cell("time"),
+    temperature: record.cell("temperature_c"),
+    humidity: record.cell("humidity_pct"),
+    pressure: record.cell("pressure_hpa"),
+  }
+
   Reading { observed, air, ratings, setup }
 }

@@ -24,7 +24,13 @@ fn parse_with(position: Size, cell: Str) -> Reading {
 
 test "a reading has its own numbers, and the tolerances of its own sensors" {
   expect parse(good_cells) == Reading {
-    observed: ["hill", "2027-01-06T14:00:00Z", "-3.50", "104", "990.1"],
+    observed: Observed {
+      station: "hill",
+      time: "2027-01-06T14:00:00Z",
+      temperature: "-3.50",
+      humidity: "104",
+      pressure: "990.1",
+    },
     air: Air { temperature: -3.5, humidity: 104.0, pressure: 990.1 },
     ratings: Air {
       temperature: Rating { tolerance: 0.5 },
@@ -71,7 +77,7 @@ test "a header needs every column that a reading uses" {
 }
 
 test "a time has to exist, and say its offset" {
-  expect parse_with(1, "2027-01-06 09:00:00-05:00").observed[1] == "2027-01-06 09:00:00-05:00"
+  expect parse_with(1, "2027-01-06 09:00:00-05:00").observed.time == "2027-01-06 09:00:00-05:00"
   expect parse_with(1, each("2027-02-30T14:00:00Z", "2027-01-06T14:00:00", "noon")) fails Fault {
     field: "time",
     problem: :not_a_time(_),

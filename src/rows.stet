@@ -1,7 +1,7 @@
 // The output row for one reading: its flags, and its derived values as they're printed.
 import csv
 import ./psychrometry { Air, Estimate, is_above_ice_saturation, is_too_dry }
-import ./readings { Reading }
+import ./readings { Observed, Reading }
 import ./rounding { Celsius, as_read, round_under }
 import ./saturation { coldest, hottest }
 import ./stations { Setup }
@@ -23,7 +23,7 @@ type Derived { value: Celsius, uncertainty: F64? }
   claim if @uncertainty is some(uncertainty) { uncertainty.is_finite() }
 
 pub data Row {
-  observed: List<Text>,
+  observed: Observed,
   station_pressure: Text?,  // It's none if the run has no stations, and so no such column.
   dew_point: Derived? = none,
   wet_bulb: Derived? = none,
@@ -53,11 +53,10 @@ fn is_usual_for_height(reading: Reading) -> Bool {
   870.0 <= setup.sea_level_pressure(reading.air.pressure) <= 1090.0
 }
 
-// `observed` ends with the pressure as it was written.
 fn station_pressure_cell(reading: Reading) -> Text? {
   setup = try reading.setup
   match setup.pressure_kind {
-    :station => copy reading.observed[reading.observed.size - 1]
+    :station => copy reading.observed.pressure
     :sea_level => reading.station_air().pressure.to_fixed(2)
   }
 }
@@ -152,7 +151,7 @@ pub fn Row.of(reading: Reading) -> Row {
       } else if setup.pressure_kind is :sea_level {
         cell == air.pressure.to_fixed(2)
       } else {
-        reading.observed.last() is some(written) and cell == written
+        cell == reading.observed.pressure
       }
   }
 
@@ -219,7 +218,7 @@ pub fn Row.of(reading: Reading) -> Row {
 
 // A setup changes a reading's values and uncertainties only through its station pressure.
 pub proof fn values_are_as_without_stations(reading: Reading, plain: Reading) {
-  require reading.observed.size == readings.observed_columns.size, plain.setup is none
+  require plain.setup is none
   require identical(plain.air, reading.station_air()), identical(plain.ratings, reading.ratings)
 
   claim if Row.of(reading) returns row and Row.of(plain) returns plain_row {
@@ -229,7 +228,6 @@ pub proof fn values_are_as_without_stations(reading: Reading, plain: Reading) {
 
 // `plain` is the same reading, as it would be if the tolerances had no `relative_to`.
 pub proof fn only_water_below_freezing_changes_a_row(reading: Reading, plain: Reading) {
-  require reading.observed.size == readings.observed_columns.size
   require identical(plain, Reading { ..reading, ratings: plain.ratings })
   require identical(plain.tolerance(), reading.tolerance())
   require plain.ratings.humidity.relative_to is :ice
@@ -278,10 +276,11 @@ spec fn uncertainty_text(derived: Derived?) -> [u8] {
 // True if the line has each part of the row under its own column.
 pub spec fn shows(line: Str, row: Row, has_stations: Bool) -> Bool {
   names = columns(has_stations)
-  row.observed.size == readings.observed_columns.size
-    and (every i, column in readings.observed_columns {
-      cell_under(column, line, names) == some(row.observed[i].bytes)
-    })
+  cell_under("station", line, names) == some(row.observed.station.bytes)
+    and cell_under("time", line, names) == some(row.observed.time.bytes)
+    and cell_under("temperature_c", line, names) == some(row.observed.temperature.bytes)
+    and cell_under("humidity_pct", line, names) == some(row.observed.humidity.bytes)
+    and cell_under("pressure_hpa", line, names) == some(row.observed.pressure.bytes)
     and match row.station_pressure {
       some(cell) => cell_under("station_pressure_hpa", line, names) == some(cell.bytes)
       none => not has_stations
@@ -300,13 +299,13 @@ fn cells_of(derived: Derived?) -> List<Text> {
 
 // A line of CSV, without its line ending.
 pub fn Row.line(self) -> Text {
-  claim if @observed.size == readings.observed_columns.size {
-    shows(result, self, @station_pressure is not none)
-  }
+  claim shows(result, self, @station_pressure is not none)
 
   flags = @flags.map(flag => flag.name).join(" ")
-  var cells = @observed + cells_of(@dew_point) + cells_of(@wet_bulb) + [flags]
-  if @station_pressure is some(cell) { cells.insert(@observed.size, cell) }
+  Observed { station, time, temperature, humidity, pressure } = @observed
+  observed: List<Text> = [station, time, temperature, humidity, pressure]
+  var cells = observed + cells_of(@dew_point) + cells_of(@wet_bulb) + [flags]
+  if @station_pressure is some(cell) { cells.insert(observed.size, cell) }
   var line = ""
   csv.add_exact_row(edit line, cells, ',', line_ending: :lf)
   proof csv.row_round_trip(cells, ',', "\n", [], false)

@@ -12,34 +12,50 @@ fn rated(tolerance: Air<F64>, relative_to: Phase = :ice) -> Air<Rating> {
   }
 }
 
+fn observed(air: Air<F64>) -> Observed {
+  Observed {
+    station: "hill",
+    time: "2027-01-06T12:00:00Z",
+    temperature: "{air.temperature}",
+    humidity: "{air.humidity}",
+    pressure: "{air.pressure}",
+  }
+}
+
+// What's printed after the five cells that a row repeats.
+fn Row.added(self) -> Text {
+  Observed { station, time, temperature, humidity, pressure } = @observed
+  @line().strip_prefix("{station},{time},{temperature},{humidity},{pressure},")
+    else panic("a row starts with what was observed")
+}
+
 fn row(
   temperature: F64,
   humidity: F64,
   pressure: F64 = 1013.25,
-  station: Str = "hill",
   tolerance: Air<F64> = typical,
   relative_to: Phase = :ice,
 ) -> Row {
-  Row.of(Reading {
-    observed: [copy station],
-    air: Air { temperature, humidity, pressure },
-    ratings: rated(tolerance, relative_to),
-  })
+  air = Air { temperature, humidity, pressure }
+  Row.of(Reading { observed: observed(air), air, ratings: rated(tolerance, relative_to) })
 }
 
 test "a row has each value beside its uncertainty" {
-  expect row(20.0, 50.0).line() == "hill,9.27,1.00,13.84,0.58,"
-  expect row(20.0, 100.0, station: `a, "b"`).line() == "\"a, \"\"b\"\"\",20.00,0.70,20.00,0.60,"
+  expect row(20.0, 50.0).added() == "9.27,1.00,13.84,0.58,"
+
+  var quoted = row(20.0, 100.0)
+  quoted.observed.station = `a, "b"`
+  expect quoted.line() == `"a, ""b""",2027-01-06T12:00:00Z,20,100,1013.25,20.00,0.70,20.00,0.60,`
 }
 
 test "a humidity outside 0 to 100 is flagged, and gives no values" {
-  expect row(20.0, each(-0.001, 100.001, -9999.0, 1e300)).line() == "hill,,,,,humidity_out_of_range"
+  expect row(20.0, each(-0.001, 100.001, -9999.0, 1e300)).added() == ",,,,humidity_out_of_range"
 }
 
 test "a temperature that the formulas don't cover, or a pressure that can't be, is flagged" {
-  expect row(each(-100.01, 100.01, -9999.0), 50.0).line() == "hill,,,,,temperature_out_of_range"
-  expect row(20.0, 50.0, each(0.0, -1.0, F64.infinity())).line() == "hill,,,,,pressure_out_of_range"
-  expect row(-127.0, 255.0).line() == "hill,,,,,temperature_out_of_range humidity_out_of_range"
+  expect row(each(-100.01, 100.01, -9999.0), 50.0).added() == ",,,,temperature_out_of_range"
+  expect row(20.0, 50.0, each(0.0, -1.0, F64.infinity())).added() == ",,,,pressure_out_of_range"
+  expect row(-127.0, 255.0).added() == ",,,,temperature_out_of_range humidity_out_of_range"
 }
 
 test "a pressure in the wrong unit is flagged, but still used" {
@@ -57,14 +73,14 @@ test "an unusual temperature is the first flag, and leaves nothing empty" {
 }
 
 test "a value that's colder than the formulas reach is left out, with a flag" {
-  expect row(20.0, 0.0).line() == "hill,,,5.97,0.60,dew_point_below_range"
-  expect row(-100.0, 50.0).line()
-    == "hill,,,,,unusual_temperature dew_point_below_range wet_bulb_below_range"
+  expect row(20.0, 0.0).added() == ",,5.97,0.60,dew_point_below_range"
+  expect row(-100.0, 50.0).added()
+    == ",,,,unusual_temperature dew_point_below_range wet_bulb_below_range"
 }
 
 test "an uncertainty that's too large for a number is left out, with a flag" {
   huge = row(20.0, 1.0, 1013.0, tolerance: Air { ..typical, humidity: 1e308 })
-  expect huge.line().starts_with("hill,-34.57,,6.15,1786")
+  expect huge.added().starts_with("-34.57,,6.15,1786")
   expect huge.flags == [:uncertainty_too_large]
 }
 
@@ -74,7 +90,7 @@ fn has_only_numbers(line: Str) -> Bool {
 
 test "any numbers at all give a row" (air: Air<F64>, tolerance: Air<F64>) {
   expect has_only_numbers(
-    row(air.temperature, air.humidity, air.pressure, tolerance: each(typical, tolerance)).line()
+    row(air.temperature, air.humidity, air.pressure, tolerance: each(typical, tolerance)).added()
   )
 }
 
@@ -87,8 +103,8 @@ test "the most extreme air and tolerances give a row" {
         for size in sizes {
           tolerance = Air { temperature: size, humidity: size, pressure: size }
           for relative_to in Phase.all {
-            extreme = row(temperature, humidity, pressure, "hill", tolerance, relative_to)
-            expect has_only_numbers(extreme.line())
+            extreme = row(temperature, humidity, pressure, tolerance, relative_to)
+            expect has_only_numbers(extreme.added())
           }
         }
       }
@@ -135,17 +151,17 @@ test "against water, values rise to the air's temperature before they're left ou
     expect is_complete(under)
     expect under.dew_point?.value == Celsius.units(10 * tenths)
     for humidity in [limit + 1e-9, 100.0] {
-      expect row(temperature, humidity, relative_to: :water).line()
-        == "hill,,,,,above_ice_saturation"
+      expect row(temperature, humidity, relative_to: :water).added() == ",,,,above_ice_saturation"
     }
   }
 }
 
 fn row_at(height: F64, pressure_kind: PressureKind, written: Str, humidity: F64 = 15.0) -> Row {
   pressure = written.to_float() else panic("that's a number")
+  air = Air { temperature: 30.0, humidity, pressure }
   Row.of(Reading {
-    observed: [copy written],
-    air: Air { temperature: 30.0, humidity, pressure },
+    observed: Observed { ..observed(air), pressure: written },
+    air,
     ratings: rated(typical),
     setup: Setup { height, pressure_kind, ratings: rated(typical) },
   })
@@ -153,7 +169,7 @@ fn row_at(height: F64, pressure_kind: PressureKind, written: Str, humidity: F64 
 
 test "a pressure at sea level is brought to the station's height" {
   high = row_at(1500.0, :sea_level, "1013.2")
-  expect high.line().starts_with("1013.2,845.54,0.57,")
+  expect high.added().starts_with("845.54,0.57,")
   expect high.wet_bulb?.value == 13.58 and row(30.0, 15.0, 1013.2).wet_bulb?.value == 14.64
   expect row_at(0.0, :sea_level, "1013").station_pressure == "1013.00"
   expect row_at(-500.0, :sea_level, "1013.25").station_pressure == "1074.77"
@@ -161,7 +177,7 @@ test "a pressure at sea level is brought to the station's height" {
 
 test "a pressure at the station is repeated as it was written" {
   written = each("845.5449", "+845", "8.4e2")
-  expect row_at(1500.0, :station, written).line().starts_with("{written},{written},0.57,")
+  expect row_at(1500.0, :station, written).added().starts_with("{written},0.57,")
 }
 
 test "the pressure at sea level decides what's unusual for a height" {
@@ -183,8 +199,8 @@ test "the other flags go by the unrounded station pressure" {
 
 test "a row that's out of range has no station pressure, and no other kind of flag" {
   kind = each(PressureKind.all)
-  expect row_at(1500.0, kind, "29.92", humidity: 103.0).line() == "29.92,,,,,,humidity_out_of_range"
-  expect row_at(1500.0, kind, "0").line() == "0,,,,,,pressure_out_of_range"
-  expect row_at(-500.0, :sea_level, "1.7e308").line() == "1.7e308,,,,,,pressure_out_of_range"
-  expect row_at(9000.0, :sea_level, "5e-324").line() == "5e-324,,,,,,pressure_out_of_range"
+  expect row_at(1500.0, kind, "29.92", humidity: 103.0).added() == ",,,,,humidity_out_of_range"
+  expect row_at(1500.0, kind, "0").added() == ",,,,,pressure_out_of_range"
+  expect row_at(-500.0, :sea_level, "1.7e308").added() == ",,,,,pressure_out_of_range"
+  expect row_at(9000.0, :sea_level, "5e-324").added() == ",,,,,pressure_out_of_range"
 }
