@@ -4,6 +4,7 @@ import io
 import ./fields {
   BadLine, Fault, Header, are_cells_of, count_names, has_columns, is_csv, is_first_fault, times_in,
 }
+import ./output
 import ./readings { Network, Reading, first_bad_field }
 import ./rows { Row }
 
@@ -39,12 +40,12 @@ fn reduce(line: Str, header: Header, network: Network) -> Outcome {
   claim if result is :usable(text) {
     header.record(line) returns record
       and Reading.parse(record, network) returns reading
-      and rows.shows(text, Row.of(reading), network.has_stations())
+      and output.shows(text, Row.of(reading), network.has_stations())
   }
 
   if line.is_blank() { return :blank }
   reading = Reading.parse(header.record(line), network) catch fault { return :rejected(fault) }
-  :usable(Row.of(reading).line())
+  :usable(output.line_of(Row.of(reading)))
 }
 
 // The header that this line would be, or none if it has too few of the names to be one.
@@ -160,7 +161,7 @@ pub fn print(lines: [Str], first: Header, network: Network) -> Int {
 
   // After the header comes one row for each usable line, in order, and nothing else.
   claim io.printed()
-    == rows.header(network.has_stations()).bytes
+    == output.header(network.has_stations()).bytes
       + ['\n']
       + outcomes[1..].flat_map(outcome => output_of(outcome))
   claim result == outcomes[1..].count(outcome => is_rejected(outcome))
@@ -175,14 +176,14 @@ pub fn print(lines: [Str], first: Header, network: Network) -> Int {
     }
   }
 
-  Console.print(rows.header(network.has_stations()))
+  Console.print(output.header(network.has_stations()))
   var in_force = InForce.good(first), rejected = 0
   for index in 1..lines.size {
     invariant in_force == in_force_after(lines[..index], first, network)
     invariant rejected == outcomes[1..index].count(outcome => is_rejected(outcome))
     invariant Log.line.calls.size == rejected
     invariant io.printed()
-      == rows.header(network.has_stations()).bytes
+      == output.header(network.has_stations()).bytes
         + ['\n']
         + outcomes[1..index].flat_map(outcome => output_of(outcome))
 

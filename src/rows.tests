@@ -1,3 +1,4 @@
+import ./output
 import ./saturation { Phase }
 import ./stations { PressureKind, Setup }
 import ./tolerances { Rating }
@@ -25,7 +26,7 @@ fn observed(air: Air<F64>) -> Observed {
 // What's printed after the five cells that a row repeats.
 fn Row.added(self) -> Text {
   Observed { station, time, temperature, humidity, pressure } = @observed
-  @line().strip_prefix("{station},{time},{temperature},{humidity},{pressure},")
+  output.line_of(self).strip_prefix("{station},{time},{temperature},{humidity},{pressure},")
     else panic("a row starts with what was observed")
 }
 
@@ -45,7 +46,8 @@ test "a row has each value beside its uncertainty" {
 
   var quoted = row(20.0, 100.0)
   quoted.observed.station = `a, "b"`
-  expect quoted.line() == `"a, ""b""",2027-01-06T12:00:00Z,20,100,1013.25,20.00,0.70,20.00,0.60,`
+  expect output.line_of(quoted)
+    == `"a, ""b""",2027-01-06T12:00:00Z,20,100,1013.25,20.00,0.70,20.00,0.60,`
 }
 
 test "a humidity outside 0 to 100 is flagged, and gives no values" {
