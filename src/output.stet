@@ -1,26 +1,37 @@
 // Writes the header and the rows as CSV.
 import csv
-import ./readings { Observed }
 import ./rows { Derived, Row }
 
-const derived_columns: [Str] = [
-  "dew_point_c", "dew_point_uncertainty_c", "wet_bulb_c", "wet_bulb_uncertainty_c", "flags",
-]
+// In the order that they're printed.
+type Column =
+  | station
+  | time
+  | temperature_c
+  | humidity_pct
+  | pressure_hpa
+  | station_pressure_hpa
+  | dew_point_c
+  | dew_point_uncertainty_c
+  | wet_bulb_c
+  | wet_bulb_uncertainty_c
+  | flags
 
-const plain_columns: List<Str> = readings.observed_columns + derived_columns
+const columns_with_stations: List<Column> = copy Column.all
+const columns_without_stations = Column.all.filter(column => column is not :station_pressure_hpa)
 
-const station_columns: List<Str> =
-  readings.observed_columns + ["station_pressure_hpa"] + derived_columns
+fn columns(has_stations: Bool) -> [Column] {
+  if has_stations { columns_with_stations } else { columns_without_stations }
+}
 
-fn columns(has_stations: Bool) -> [Str] {
-  if has_stations { station_columns } else { plain_columns }
+fn column_names(has_stations: Bool) -> List<Str> {
+  columns(has_stations).map(column => column.name)
 }
 
 pub fn header(has_stations: Bool) -> Text {
   // The printed header has the names that `shows` goes by, in the same order.
-  claim result == columns(has_stations).join(",")
+  claim result == column_names(has_stations).join(",")
 
-  columns(has_stations).join(",")
+  column_names(has_stations).join(",")
 }
 
 // What a CSV reader finds under this column's name. It's none unless the line is a single record
@@ -40,7 +51,7 @@ spec fn uncertainty_text(derived: Derived?) -> [u8] {
 
 // True if the line has each part of the row under its own column.
 pub spec fn shows(line: Str, row: Row, has_stations: Bool) -> Bool {
-  names = columns(has_stations)
+  names = column_names(has_stations)
   cell_under("station", line, names) == some(row.observed.station.bytes)
     and cell_under("time", line, names) == some(row.observed.time.bytes)
     and cell_under("temperature_c", line, names) == some(row.observed.temperature.bytes)
@@ -57,20 +68,29 @@ pub spec fn shows(line: Str, row: Row, has_stations: Bool) -> Bool {
     and cell_under("flags", line, names) == some(row.flags.map(flag => flag.name.bytes).join(" "))
 }
 
-fn cells_of(derived: Derived?) -> List<Text> {
-  Derived { value, uncertainty } = derived else return ["", ""]
-  [value.text(), uncertainty?.to_fixed(2) else ""]
+fn cell_of(row: Row, column: Column) -> Text {
+  proved require column is not :station_pressure_hpa or row.station_pressure is not none
+
+  match column {
+    :station => row.observed.station
+    :time => row.observed.time
+    :temperature_c => row.observed.temperature
+    :humidity_pct => row.observed.humidity
+    :pressure_hpa => row.observed.pressure
+    :station_pressure_hpa => row.station_pressure else panic("the row has this column")
+    :dew_point_c => row.dew_point?.value.text() else ""
+    :dew_point_uncertainty_c => row.dew_point?.uncertainty?.to_fixed(2) else ""
+    :wet_bulb_c => row.wet_bulb?.value.text() else ""
+    :wet_bulb_uncertainty_c => row.wet_bulb?.uncertainty?.to_fixed(2) else ""
+    :flags => row.flags.map(flag => flag.name).join(" ")
+  }
 }
 
 // A line of CSV, without its line ending.
 pub fn line_of(row: Row) -> Text {
   claim shows(result, row, row.station_pressure is not none)
 
-  flags = row.flags.map(flag => flag.name).join(" ")
-  Observed { station, time, temperature, humidity, pressure } = row.observed
-  observed: List<Text> = [station, time, temperature, humidity, pressure]
-  var cells = observed + cells_of(row.dew_point) + cells_of(row.wet_bulb) + [flags]
-  if row.station_pressure is some(cell) { cells.insert(observed.size, cell) }
+  cells = columns(row.station_pressure is not none).map(column => cell_of(row, column))
   var text = ""
   csv.add_exact_row(edit text, cells, ',', line_ending: :lf)
   proof csv.row_round_trip(cells, ',', "\n", [], false)
