@@ -72,6 +72,121 @@ fn lacks_uncertainty(derived: Derived?) -> Bool {
   derived is some(Derived { uncertainty: none, .. })
 }
 
+pub fn Row.of(reading: Reading) -> Row {
+  // What it repeats of the reading.
+  claim result.observed == reading.observed
+  claim has_its_station_pressure(result, reading)
+
+  // Its flags.
+  claim every flag: Flag { result.flags.has(flag) == is_due(flag, reading, result) }
+  claim if result.flags.has(:unusual_temperature) { result.flags[0] is :unusual_temperature }
+
+  // Its values. None is left out without a flag, and rounding doesn't put them out of order.
+  claim has_its_values(result, reading)
+  claim if result.dew_point is none or result.wet_bulb is none { result.flags.size > 0 }
+  claim if result.wet_bulb is some(wet_bulb) { as_read(wet_bulb.value) <= reading.air.temperature }
+  claim if result.dew_point is some(dew_point) {
+    as_read(dew_point.value) <= reading.air.temperature
+      and result.wet_bulb is some(wet_bulb)
+      and dew_point.value <= wet_bulb.value
+  }
+
+  air = reading.station_air()
+  var flags = range_flags(air)
+  if not flags.is_empty() {
+    return Row { observed: reading.observed, station_pressure: reading.setup.map(_ => ""), flags }
+  }
+
+  if not is_usual_temperature(air.temperature) { flags.push(:unusual_temperature) }
+  if not is_usual_pressure(air.pressure) { flags.push(:unusual_pressure) }
+  if not is_usual_for_height(reading) { flags.push(:unusual_for_height) }
+  station_pressure = station_pressure_cell(reading)
+  basis = reading.basis()
+  if is_above_ice_saturation(air, basis) {
+    flags.push(:above_ice_saturation)
+    return Row { observed: reading.observed, station_pressure, flags }
+  }
+
+  solution = psychrometry.derive(air, basis, reading.tolerance())
+  if solution.dew_point is none { flags.push(:dew_point_below_range) }
+  if solution.wet_bulb is none { flags.push(:wet_bulb_below_range) }
+  if (solution.dew_point, solution.wet_bulb) is (some(dew_point), some(wet_bulb)) {
+    proof rounding.rounding_keeps_order(dew_point.value, wet_bulb.value, air.temperature)
+  }
+
+  dew_point = rounded(solution.dew_point, air)
+  wet_bulb = rounded(solution.wet_bulb, air)
+  if lacks_uncertainty(dew_point) or lacks_uncertainty(wet_bulb) {
+    flags.push(:uncertainty_too_large)
+  }
+
+  Row { observed: reading.observed, station_pressure, dew_point, wet_bulb, flags }
+}
+
+// The rest of this file is the rules that `Row.of` is proved to keep. They have their own numbers
+// and formulas, so that a slip in the code above doesn't change them too.
+
+// Whether a row should have this flag, as the table in README.md says.
+spec fn is_due(flag: Flag, reading: Reading, row: Row) -> Bool {
+  air = reading.station_air()
+  match flag {
+    :temperature_out_of_range => not has_temperature(air)
+    :humidity_out_of_range => not has_humidity(air)
+    :pressure_out_of_range => not has_pressure(air)
+    :unusual_temperature => is_in_range(air) and (air.temperature < -90.0 or air.temperature > 60.0)
+    :unusual_pressure => is_in_range(air) and not (300.0 <= air.pressure <= 1100.0)
+    :unusual_for_height => is_in_range(air)
+      and reading.setup is some(setup)
+      and not (870.0 <= at_sea_level(reading.air.pressure, setup) <= 1090.0)
+    :above_ice_saturation => is_in_range(air) and is_too_damp(reading)
+    :dew_point_below_range => is_solvable(reading) and row.dew_point is none
+    :wet_bulb_below_range => is_solvable(reading) and row.wet_bulb is none
+    :uncertainty_too_large => [row.dew_point, row.wet_bulb].any(
+      derived => derived is some(shown) and shown.uncertainty is none
+    )
+  }
+}
+
+spec fn has_temperature(air: Air<F64>) -> Bool { -100.0 <= air.temperature <= 100.0 }
+spec fn has_humidity(air: Air<F64>) -> Bool { 0.0 <= air.humidity <= 100.0 }
+spec fn has_pressure(air: Air<F64>) -> Bool { air.pressure > 0.0 and air.pressure.is_finite() }
+
+spec fn is_in_range(air: Air<F64>) -> Bool {
+  has_temperature(air) and has_humidity(air) and has_pressure(air)
+}
+
+spec fn at_sea_level(written: F64, setup: Setup) -> F64 {
+  if setup.pressure_kind is :sea_level { return written }
+  written / (1.0 - setup.height / 44330.0).pow(5.255)
+}
+
+// Only a sensor that says water, below freezing, can report more vapor than saturates the air.
+spec fn is_too_damp(reading: Reading) -> Bool {
+  air = reading.station_air()
+  vapor = air.humidity / 100.0 * saturation.pressure(:water, air.temperature)
+  air.temperature < 0.0
+    and reading.ratings.humidity.relative_to is :water
+    and vapor > saturation.pressure(:ice, air.temperature)
+}
+
+spec fn is_solvable(reading: Reading) -> Bool {
+  is_in_range(reading.station_air()) and not is_too_damp(reading)
+}
+
+// Air that can be solved for gets the values of its own numbers and sensors, and it gets both
+// unless it's too dry to have a dew point. Other air gets neither, so no value is ever held down to
+// the air's temperature to hide that there's too much vapor.
+spec fn has_its_values(row: Row, reading: Reading) -> Bool {
+  if not is_solvable(reading) { return row.dew_point is none and row.wet_bulb is none }
+  air = reading.station_air()
+  solution = psychrometry.derive(air, reading.basis(), reading.tolerance())
+  (is_too_dry(air, reading.basis()) or (row.dew_point is not none and row.wet_bulb is not none))
+    and stands_for(row.dew_point, solution.dew_point)
+    and stands_for(row.wet_bulb, solution.wet_bulb)
+    and identical(row.dew_point, rounded(solution.dew_point, air))
+    and identical(row.wet_bulb, rounded(solution.wet_bulb, air))
+}
+
 // True if this is the estimate, to within a hundredth, with its own uncertainty. Nothing
 // stands in for an uncertainty that overflowed.
 spec fn stands_for(derived: Derived?, estimate: Estimate?) -> Bool {
@@ -85,134 +200,18 @@ spec fn stands_for(derived: Derived?, estimate: Estimate?) -> Bool {
     }
 }
 
-spec fn at_sea_level(written: F64, setup: Setup) -> F64 {
-  if setup.pressure_kind is :sea_level { return written }
-  written / (1.0 - setup.height / 44330.0).pow(5.255)
-}
-
-pub fn Row.of(reading: Reading) -> Row {
-  spec air = reading.station_air()
-  claim result.observed == reading.observed
-
-  // Humidity is flagged exactly when it's out of range, and then nothing is derived from it.
-  claim result.flags.has(:humidity_out_of_range) == not (0.0 <= air.humidity <= 100.0)
-  claim if result.flags.has(:humidity_out_of_range) {
-    result.dew_point is none and result.wet_bulb is none
-  }
-
-  // The dew point, the wet bulb and the air temperature are in order, after rounding.
-  claim if result.wet_bulb is some(wet_bulb) { as_read(wet_bulb.value) <= air.temperature }
-  claim if result.dew_point is some(dew_point) {
-    as_read(dew_point.value) <= air.temperature
-      and result.wet_bulb is some(wet_bulb)
-      and dew_point.value <= wet_bulb.value
-  }
-
-  // No value or uncertainty is left out without a flag.
-  claim if result.dew_point is none or result.wet_bulb is none { result.flags.size > 0 }
-  claim result.flags.has(:uncertainty_too_large) == [result.dew_point, result.wet_bulb].any(
-    derived => derived is some(d) and d.uncertainty is none
-  )
-
-  // A row with no flag is for air that could be weather, in each of its three numbers.
-  claim if result.flags.is_empty() {
-    -90.0 <= air.temperature <= 60.0
-      and 0.0 <= air.humidity <= 100.0
-      and 300.0 <= air.pressure <= 1100.0
-  }
-
-  // The other flags mean what README.md says.
-  spec has_temperature = -100.0 <= air.temperature <= 100.0
-  spec has_pressure = air.pressure > 0.0 and air.pressure.is_finite()
-  spec is_in_range = has_temperature and 0.0 <= air.humidity <= 100.0 and has_pressure
-  claim result.flags.has(:temperature_out_of_range) == not has_temperature
-  claim result.flags.has(:pressure_out_of_range) == not has_pressure
-  claim result.flags.has(:unusual_temperature)
-    == (is_in_range and (air.temperature < -90.0 or air.temperature > 60.0))
-  claim if result.flags.has(:unusual_temperature) { result.flags[0] is :unusual_temperature }
-  claim result.flags.has(:unusual_pressure)
-    == (is_in_range and not (300.0 <= air.pressure <= 1100.0))
-  claim result.flags.has(:unusual_for_height)
-    == (is_in_range
-      and reading.setup is some(setup)
-      and not (870.0 <= at_sea_level(reading.air.pressure, setup) <= 1090.0))
-  spec is_solvable = is_in_range and not is_above_ice_saturation(air, reading.basis())
-  claim result.flags.has(:above_ice_saturation) == (is_in_range and not is_solvable)
-  claim result.flags.has(:dew_point_below_range) == (is_solvable and result.dew_point is none)
-  claim result.flags.has(:wet_bulb_below_range) == (is_solvable and result.wet_bulb is none)
-
-  // A row has a station pressure exactly when its reading has a setup.
-  claim match reading.setup {
-    none => result.station_pressure is none
-    some(setup) => result.station_pressure is some(cell)
-      and if not is_in_range {
-        cell.is_empty()
-      } else if setup.pressure_kind is :sea_level {
-        cell == air.pressure.to_fixed(2)
-      } else {
-        cell == reading.observed.pressure
-      }
-  }
-
-  // Only a sensor that says water, below freezing, can cost a row its values this way.
-  claim if result.flags.has(:above_ice_saturation) {
-    air.temperature < 0.0 and reading.ratings.humidity.relative_to is :water
-  }
-
-  // No value is ever held down to the air's temperature to hide that there's too much vapor.
-  claim if air.temperature < 0.0 and reading.ratings.humidity.relative_to is :water {
-    vapor = air.humidity / 100.0 * saturation.pressure(:water, air.temperature)
-    is_too_damp = vapor > saturation.pressure(:ice, air.temperature)
-    result.flags.has(:above_ice_saturation) == (is_in_range and is_too_damp)
-      and if is_too_damp { result.dew_point is none and result.wet_bulb is none }
-  }
-
-  // Air that can be solved for gets both values, unless it's too dry to have a dew point.
-  claim if is_solvable and not is_too_dry(air, reading.basis()) {
-    result.dew_point is not none and result.wet_bulb is not none
-  }
-
-  // The values are the ones solved for this reading's own air and sensors.
-  claim if is_solvable {
-    solution = psychrometry.derive(air, reading.basis(), reading.tolerance())
-    stands_for(result.dew_point, solution.dew_point)
-      and stands_for(result.wet_bulb, solution.wet_bulb)
-      and identical(result.dew_point, rounded(solution.dew_point, air))
-      and identical(result.wet_bulb, rounded(solution.wet_bulb, air))
-  } else {
-    result.dew_point is none and result.wet_bulb is none
-  }
-
-  station_air = reading.station_air()
-  var flags = range_flags(station_air)
-  if not flags.is_empty() {
-    return Row { observed: reading.observed, station_pressure: reading.setup.map(_ => ""), flags }
-  }
-
-  if not is_usual_temperature(station_air.temperature) { flags.push(:unusual_temperature) }
-  if not is_usual_pressure(station_air.pressure) { flags.push(:unusual_pressure) }
-  if not is_usual_for_height(reading) { flags.push(:unusual_for_height) }
-  station_pressure = station_pressure_cell(reading)
-  basis = reading.basis()
-  if is_above_ice_saturation(station_air, basis) {
-    flags.push(:above_ice_saturation)
-    return Row { observed: reading.observed, station_pressure, flags }
-  }
-
-  solution = psychrometry.derive(station_air, basis, reading.tolerance())
-  if solution.dew_point is none { flags.push(:dew_point_below_range) }
-  if solution.wet_bulb is none { flags.push(:wet_bulb_below_range) }
-  if (solution.dew_point, solution.wet_bulb) is (some(dew_point), some(wet_bulb)) {
-    proof rounding.rounding_keeps_order(dew_point.value, wet_bulb.value, air.temperature)
-  }
-
-  dew_point = rounded(solution.dew_point, station_air)
-  wet_bulb = rounded(solution.wet_bulb, station_air)
-  if lacks_uncertainty(dew_point) or lacks_uncertainty(wet_bulb) {
-    flags.push(:uncertainty_too_large)
-  }
-
-  Row { observed: reading.observed, station_pressure, dew_point, wet_bulb, flags }
+// A row has a station pressure exactly when its reading has a setup.
+spec fn has_its_station_pressure(row: Row, reading: Reading) -> Bool {
+  setup = reading.setup else return row.station_pressure is none
+  air = reading.station_air()
+  row.station_pressure is some(cell)
+    and if not is_in_range(air) {
+      cell.is_empty()
+    } else if setup.pressure_kind is :sea_level {
+      cell == air.pressure.to_fixed(2)
+    } else {
+      cell == reading.observed.pressure
+    }
 }
 
 // A setup changes a reading's values and uncertainties only through its station pressure.
