@@ -3,70 +3,8 @@
 import csv
 import system { no_limit }
 import time { Timestamp }
+import ./faults { BadLine, Fault }
 import ./spelling { is_misspelling }
-
-pub type Problem =
-  | missing
-  | cut_short
-  | extra_cells
-  | bad_csv(csv.ErrorKind)
-  | garbled
-  | not_a_number(Text)
-  | not_a_time(Text)
-  | unknown_model(Text)
-  | not_a_quantity(Text)
-  | not_ice_or_water(Text)
-  | not_a_height
-  | not_a_pressure_kind(Text)
-  | negative
-  | repeated
-  | repeated_setup
-  | respelled
-  | unknown_station
-  | before_first_setup
-  | not_in_header
-  | twice_in_header
-  | misspelled_in_header
-
-// Why a line can't be used.
-pub data Fault { field: Text, problem: Problem }
-
-pub Fault is Shown {
-  fn text(self) -> LogLine {
-    claim result.text().starts_with(quoted_line(@field).text())
-
-    match @problem {
-      :missing => "{@field} is missing"
-      :cut_short => "{@field} is missing, as the line has fewer cells than the header"
-      :extra_cells => "{@field} should be last, but the line has more cells than the header"
-      :bad_csv(kind) => "{@field} can't be read, as {kind.message()}"
-      :garbled => "{@field} has a control character, or isn't UTF-8"
-      :not_a_number(cell) => "{@field} isn't a number: {cell}"
-      :not_a_time(cell) => "{@field} isn't written like 2027-01-06T14:00:00Z: {cell}"
-      :unknown_model(cell) => "{@field} has no tolerance listed for its quantity: {cell}"
-      :not_a_quantity(cell) => "{@field} isn't temperature, humidity or pressure: {cell}"
-      :not_ice_or_water(cell) => "{@field} isn't ice or water: {cell}"
-      :not_a_height => "{@field} is outside -500 to 9,000"
-      :not_a_pressure_kind(cell) => "{@field} isn't station or sea_level: {cell}"
-      :negative => "{@field} is negative"
-      :repeated => "{@field} already has a tolerance for this quantity"
-      :repeated_setup => "{@field} is the time of another setup for this station"
-      :respelled => "{@field} is spelled another way on an earlier line"
-      :unknown_station => "{@field} isn't in the stations"
-      :before_first_setup => "{@field} is before the station's first setup"
-      :not_in_header => "{@field} isn't in the header"
-      :twice_in_header => "{@field} is in the header twice"
-      :misspelled_in_header => "{@field} is misspelled in the header"
-    }
-  }
-}
-
-// Lines count from 1, which is the header.
-pub data BadLine { number: Int, fault: Fault }
-
-pub BadLine is Shown {
-  fn text(self) -> LogLine { "line {@number}: {@fault}" }
-}
 
 fn column_name(names: [Text], position: Size) -> Text {
   if names.get(position) is some(name) and not name.is_blank() { return name }
@@ -126,7 +64,7 @@ pub spec fn is_first_fault(fault: Fault, line: Str, required: [Str], optional: [
       fault.field == optional[i]
         and has_columns(line, required, optional[..i])
         and match fault.problem {
-          :misspelled_in_header => misspells(line, optional[i])
+          :misspelled_optional_column => misspells(line, optional[i])
           :twice_in_header => times_in(line, optional[i]) > 1
           else => false
         }
@@ -184,7 +122,7 @@ pub fn Header.parse(line: Str, required: [Str], optional: [Str] = []) -> Header 
     invariant has_columns(line, required, optional[..index])
 
     if names.any(name => is_misspelling(name, field)) {
-      fail Fault { field, problem: :misspelled_in_header }
+      fail Fault { field, problem: :misspelled_optional_column }
     }
 
     prove names.count(name => name == field) == times_in(line, field)
@@ -299,6 +237,7 @@ pub fn Record.instant(self, field: Str) -> Instant {
 
   cell = @text(field)
   written = Timestamp.parse(cell) catch _ { fail Fault { field, problem: :not_a_time(cell) } }
+
   (seconds, nanos) = written.to_parts()
 
   // A Timestamp takes 23:59:60 for the next second, which would tie it with a later time.

@@ -57,7 +57,7 @@ test "a misspelled optional column is blamed in its usual place" {
     each("a,B", "a,b,B", "a,b,b,B", "c,c,B,a", "C,B,a"),
     ["a"],
     ["b", "c"],
-  ) fails Fault { field: "b", problem: :misspelled_in_header }
+  ) fails Fault { field: "b", problem: :misspelled_optional_column }
   expect Header.parse("C,b,b,a", ["a"], ["b", "c"]) fails Fault { field: "b", .. }
   expect Header.parse("B,A", ["a"], ["b"]) fails Fault { field: "a", problem: :not_in_header }
 }

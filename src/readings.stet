@@ -1,5 +1,6 @@
 // One line of the day's readings.
-import ./fields { Fault, Record, instant_in, is_text }
+import ./faults { Fault }
+import ./fields { Record, instant_in, is_text }
 import ./psychrometry { Air, humidity_basis }
 import ./saturation { Phase }
 import ./stations { Setup, Stations }

@@ -1,9 +1,8 @@
 // Prints a row or a rejection for each line of the day's readings. They may be several files that
 // were joined, so each line is read by the nearest header above it.
 import io
-import ./fields {
-  BadLine, Fault, Header, are_cells_of, count_names, has_columns, is_csv, is_first_fault, times_in,
-}
+import ./faults { BadLine, Fault }
+import ./fields { Header, are_cells_of, count_names, has_columns, is_csv, is_first_fault, times_in }
 import ./output
 import ./readings { Network, Reading, first_bad_field }
 import ./rows { Row }

@@ -1,6 +1,7 @@
 // How each station has been set up over time: its height, its kind of pressure and its sensors.
 import sorted { SortedMap }
-import ./fields { BadLine, Fault, Header, Instant, Record, instant_in }
+import ./faults { BadLine, Fault }
+import ./fields { Header, Instant, Record, instant_in }
 import ./psychrometry { Air }
 import ./spelling { key_of }
 import ./tolerances { Rating, Tolerances }
@@ -58,6 +59,7 @@ fn Setup.parse(record: Record, tolerances: Tolerances) -> Setup {
 
   height = record.number("height_m")
   if not (-500.0 <= height <= 9000.0) { fail Fault { field: "height_m", problem: :not_a_height } }
+
   word = record.text("pressure_kind")
   pressure_kind = PressureKind.from_name(word)
     else fail Fault { field: "pressure_kind", problem: :not_a_pressure_kind(word) }
@@ -120,7 +122,7 @@ pub fn Stations.setup_at(self, station: Str, time: Instant) -> Setup? {
 fn Stations.add(edit self, record: Record, tolerances: Tolerances) {
   // A line is blamed for its spelling exactly when an earlier one has another.
   spec written = record.cell("station")
-  claim (fails Fault(fault) and fault.problem is :respelled)
+  claim (fails Fault(fault) and fault.problem is :station_spelled_two_ways)
     == any name, _ in (old @by_name) { name != written and key_of(name) == key_of(written) }
 
   // It adds this line's setup, and replaces none.
@@ -138,13 +140,13 @@ fn Stations.add(edit self, record: Record, tolerances: Tolerances) {
 
   key = key_of(record.cell("station"))
   if @name_keys.has(key) and not @by_name.has(record.cell("station")) {
-    fail Fault { field: "station", problem: :respelled }
+    fail Fault { field: "station", problem: :station_spelled_two_ways }
   }
 
   station = record.text("station")
   start = record.instant("from")
   if @by_name.get(station) is some(history) and history.has(start) {
-    fail Fault { field: "from", problem: :repeated_setup }
+    fail Fault { field: "from", problem: :second_setup_at_instant }
   }
 
   setup = Setup.parse(record, tolerances)

@@ -1,5 +1,6 @@
 // The stated tolerance of each sensor model. One model may measure several quantities.
-import ./fields { BadLine, Fault, Header, Record, has_columns, is_text }
+import ./faults { BadLine, Fault }
+import ./fields { Header, Record, has_columns, is_text }
 import ./saturation { Phase }
 
 pub type Quantity = temperature | humidity | pressure
@@ -68,7 +69,10 @@ fn Tolerances.add(edit self, record: Record) {
     else fail Fault { field: "quantity", problem: :not_a_quantity(word) }
   tolerance = record.number("tolerance")
   if tolerance < 0.0 { fail Fault { field: "tolerance", problem: :negative } }
-  if @get(model, quantity) is not none { fail Fault { field: "model", problem: :repeated } }
+  if @get(model, quantity) is not none {
+    fail Fault { field: "model", problem: :second_tolerance_for_sensor }
+  }
+
   relative_to = read_relative_to(record, quantity)
   @by_sensor[(model, quantity)] = Rating { tolerance, relative_to }
 }
