@@ -2,7 +2,6 @@
 // can't swallow the lines after it.
 import csv
 import system { no_limit }
-import time { Timestamp }
 import ./faults { BadLine, Fault }
 import ./spelling { is_misspelling }
 
@@ -215,32 +214,4 @@ pub fn Record.number(self, field: Str) -> F64 {
   cell = @cell(field)
   cell.to_float()
     else fail Fault { field, problem: if cell.is_blank() { :missing } else { :not_a_number(cell) } }
-}
-
-// Seconds since 1970, and then nanoseconds. These sort in time order, whatever offset was written.
-// A leap second counts on from the second before it, so its nanoseconds start at a billion.
-pub type Instant = (Int, Int)
-
-pub spec fn instant_in(cell: Str) -> Instant? {
-  if is_text(cell) and Timestamp.parse(cell) returns written {
-    (seconds, nanos) = written.to_parts()
-    if cell.get(17) == '6' { (seconds - 1, nanos + 1_000_000_000) } else { (seconds, nanos) }
-  } else {
-    none
-  }
-}
-
-pub fn Record.instant(self, field: Str) -> Instant {
-  claim succeeds == (instant_in(@cell(field)) is not none)
-  claim if succeeds { instant_in(@cell(field)) == some(result) }
-  claim if fails Fault(fault) { fault.field == field }
-
-  cell = @text(field)
-  written = Timestamp.parse(cell) catch _ { fail Fault { field, problem: :not_a_time(cell) } }
-
-  (seconds, nanos) = written.to_parts()
-
-  // A Timestamp takes 23:59:60 for the next second, which would tie it with a later time.
-  is_leap_second = cell.get("2016-12-31T23:59:".size) == '6'
-  if is_leap_second { (seconds - 1, nanos + 1_000_000_000) } else { (seconds, nanos) }
 }

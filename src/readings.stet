@@ -1,6 +1,7 @@
 // One line of the day's readings.
 import ./faults { Fault }
-import ./fields { Record, instant_in, is_text }
+import ./fields { Record, is_text }
+import ./instants { instant_in, read_instant }
 import ./psychrometry { Air, humidity_basis }
 import ./saturation { Phase }
 import ./stations { Setup, Stations }
@@ -82,7 +83,7 @@ fn find_setup(record: Record, network: Network) -> Setup? {
     fail Fault { field: "station", problem: :unknown_station }
   }
 
-  time = record.instant("time")
+  time = read_instant(record, "time")
   stations = try network.stations
   setup = stations.setup_at(station, time)
     else fail Fault { field: "time", problem: :before_first_setup }

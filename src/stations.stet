@@ -1,7 +1,8 @@
 // How each station has been set up over time: its height, its kind of pressure and its sensors.
 import sorted { SortedMap }
 import ./faults { BadLine, Fault }
-import ./fields { Header, Instant, Record, instant_in }
+import ./fields { Header, Record }
+import ./instants { Instant, instant_in, read_instant }
 import ./psychrometry { Air }
 import ./spelling { key_of }
 import ./tolerances { Rating, Tolerances }
@@ -144,7 +145,7 @@ fn Stations.add(edit self, record: Record, tolerances: Tolerances) {
   }
 
   station = record.text("station")
-  start = record.instant("from")
+  start = read_instant(record, "from")
   if @by_name.get(station) is some(history) and history.has(start) {
     fail Fault { field: "from", problem: :second_setup_at_instant }
   }
