@@ -1,5 +1,5 @@
 fn number_in(line: Str, header: Str = "a,b,c") -> F64 {
-  Header.parse(header, ["b"]).record(line).number("b")
+  Record.parse(line, Header.parse(header, ["b"])).number("b")
 }
 
 fn fault_in(line: Str, header: Str = "a,b,c") -> Text {
@@ -34,39 +34,11 @@ test "a stray quote or CR is blamed on its own field" {
   expect number_in(each(`1,2,3"`, `1,2,"3"x`, "1,2,3\r4")) fails Fault { field: "c", .. }
 }
 
-test "a header must have each required column once" {
-  expect fault_in("", header: each("", "a,c", "B")) == `"b" isn't in the header`
-  expect fault_in("", header: "b,a,b") == `"b" is in the header twice`
-}
-
-test "an optional column may be left out or blank, but not repeated" {
-  expect not Header.parse("a", ["a"], ["b"]).record("1").gives("b")
-  header = Header.parse("b,a", ["a"], ["b"])
-  expect header.record("x,1").gives("b")
-  expect not header.record(each(",1", " ,1", "\u{a0},1")).gives("b")
-  expect Header.parse("c,c,b,b,a", ["a"], ["b", "c"]) fails Fault {
-    field: "b",
-    problem: :twice_in_header,
-  }
-
-  expect Header.parse("b,b", ["a"], ["b"]) fails Fault { field: "a", problem: :not_in_header }
-}
-
-test "a misspelled optional column is blamed in its usual place" {
-  expect Header.parse(
-    each("a,B", "a,b,B", "a,b,b,B", "c,c,B,a", "C,B,a"),
-    ["a"],
-    ["b", "c"],
-  ) fails Fault { field: "b", problem: :misspelled_optional_column }
-  expect Header.parse("C,b,b,a", ["a"], ["b", "c"]) fails Fault { field: "b", .. }
-  expect Header.parse("B,A", ["a"], ["b"]) fails Fault { field: "a", problem: :not_in_header }
-}
-
 test "text can't be empty or garbled" {
   header = Header.parse("a,b", ["a"])
-  expect header.record("Århus,").text("a") == "Århus"
-  expect header.record(",x").text("a") fails Fault { field: "a", problem: :missing }
-  expect header.record(each("x\u{fffd},", "x\u{1b}[2J,", "\u{0},")).text("a") fails Fault {
+  expect Record.parse("Århus,", header).text("a") == "Århus"
+  expect Record.parse(",x", header).text("a") fails Fault { field: "a", problem: :missing }
+  expect Record.parse(each("x\u{fffd},", "x\u{1b}[2J,", "\u{0},"), header).text("a") fails Fault {
     field: "a",
     problem: :garbled,
   }

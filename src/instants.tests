@@ -1,6 +1,8 @@
-import ./fields { Header }
+import ./headers { Header }
 
-fn instant(cell: Str) -> Instant { read_instant(Header.parse("a", ["a"]).record(cell), "a") }
+fn instant(cell: Str) -> Instant {
+  read_instant(Record.parse(cell, Header.parse("a", ["a"])), "a")
+}
 
 test "times compare as instants, to the nanosecond" {
   noon = instant("2027-01-06T12:00:00Z")

@@ -5,7 +5,8 @@
 import cli
 import io
 import system { Stdout }
-import ./fields { Header, are_cells_of, has_columns }
+import ./csv_lines { are_cells_of }
+import ./headers { Header, has_columns }
 import ./readings { Network }
 import ./report
 import ./stations { Stations }

@@ -1,4 +1,4 @@
-import ./fields { Header }
+import ./headers { Header }
 
 const good_cells: List<Str> = [
   "hill", "2027-01-06T14:00:00Z", "-3.50", "104", "990.1", "A", "B", "A",
@@ -12,7 +12,7 @@ fn parse(cells: [Str], header: [Str] = columns) -> Reading {
     B,temperature,2
     B,humidity,3
     """)
-  record = Header.parse(header.join(","), columns).record(cells.join(","))
+  record = Record.parse(cells.join(","), Header.parse(header.join(","), columns))
   Reading.parse(record, Network { tolerances, stations: none })
 }
 

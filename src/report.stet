@@ -1,8 +1,10 @@
 // Prints a row or a rejection for each line of the day's readings. They may be several files that
 // were joined, so each line is read by the nearest header above it.
 import io
+import ./csv_lines { are_cells_of, is_csv }
 import ./faults { BadLine, Fault }
-import ./fields { Header, are_cells_of, count_names, has_columns, is_csv, is_first_fault, times_in }
+import ./fields { Record }
+import ./headers { Header, count_names, has_columns, is_first_fault, times_in }
 import ./output
 import ./readings { Network, Reading, first_bad_field }
 import ./rows { Row }
@@ -25,25 +27,28 @@ fn reduce(line: Str, header: Header, network: Network) -> Outcome {
 
   // That's whenever it has a cell for each column and no bad field. Otherwise the fault is named.
   claim if not line.is_blank() {
-    if header.record(line) returns record {
+    if Record.parse(line, header) returns record {
       match first_bad_field(record, network) {
         none => result is :usable(_)
         some(field) => result is :rejected(fault) and fault.field == field
       }
     } else {
-      header.record(line) fails Fault(fault) and result == :rejected(fault)
+      Record.parse(line, header) fails Fault(fault) and result == :rejected(fault)
     }
   }
 
   // The text is the row of this line's own reading.
   claim if result is :usable(text) {
-    header.record(line) returns record
+    Record.parse(line, header) returns record
       and Reading.parse(record, network) returns reading
       and output.shows(text, Row.of(reading), network.has_stations())
   }
 
   if line.is_blank() { return :blank }
-  reading = Reading.parse(header.record(line), network) catch fault { return :rejected(fault) }
+  reading = Reading.parse(Record.parse(line, header), network) catch fault {
+    return :rejected(fault)
+  }
+
   :usable(output.line_of(Row.of(reading)))
 }
 

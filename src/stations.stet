@@ -1,7 +1,8 @@
 // How each station has been set up over time: its height, its kind of pressure and its sensors.
 import sorted { SortedMap }
 import ./faults { BadLine, Fault }
-import ./fields { Header, Record }
+import ./fields { Record }
+import ./headers { Header }
 import ./instants { Instant, instant_in, read_instant }
 import ./psychrometry { Air }
 import ./spelling { key_of }
@@ -164,7 +165,7 @@ spec fn stated(
   start: Instant,
 ) -> Setup? {
   if not line.is_blank()
-      and header.record(line) returns record
+      and Record.parse(line, header) returns record
       and record.cell("station") == station
       and instant_in(record.cell("from")) == some(start)
       and Setup.parse(record, tolerances) returns setup {
@@ -208,7 +209,7 @@ pub fn Stations.parse(text: Str, tolerances: Tolerances) -> Stations {
     invariant holds_just(stations, header, tolerances, lines[..index])
 
     if index == 0 or line.is_blank() { continue }
-    stations.add(header.record(line), tolerances) catch fault {
+    stations.add(Record.parse(line, header), tolerances) catch fault {
       fail BadLine { number: index + 1, fault }
     }
   }

@@ -1,6 +1,7 @@
 // The stated tolerance of each sensor model. One model may measure several quantities.
 import ./faults { BadLine, Fault }
-import ./fields { Header, Record, has_columns, is_text }
+import ./fields { Record, is_text }
+import ./headers { Header, has_columns }
 import ./saturation { Phase }
 
 pub type Quantity = temperature | humidity | pressure
@@ -79,7 +80,9 @@ fn Tolerances.add(edit self, record: Record) {
 
 // The rating that a line gives this sensor, if it gives one.
 spec fn stated(line: Str, header: Header, sensor: Sensor) -> Rating? {
-  if not line.is_blank() and header.record(line) returns record and is_about(record, sensor) {
+  if not line.is_blank()
+      and Record.parse(line, header) returns record
+      and is_about(record, sensor) {
     Rating {
       tolerance: try record.cell("tolerance").to_float(),
       relative_to: if says_water(record, sensor.1) { :water } else { :ice },
@@ -115,7 +118,9 @@ pub fn Tolerances.parse(text: Str) -> Tolerances {
     invariant holds_just(tolerances, header, lines[..index])
 
     if index == 0 or line.is_blank() { continue }
-    tolerances.add(header.record(line)) catch fault { fail BadLine { number: index + 1, fault } }
+    tolerances.add(Record.parse(line, header)) catch fault {
+      fail BadLine { number: index + 1, fault }
+    }
   }
 
   tolerances
