@@ -1,5 +1,7 @@
+import ./headers { Columns }
+
 fn number_in(line: Str, header: Str = "a,b,c") -> F64 {
-  Record.parse(line, Header.parse(header, ["b"])).number("b")
+  Record.parse(line, Header.parse(header, Columns { required: ["b"] })).number("b")
 }
 
 fn fault_in(line: Str, header: Str = "a,b,c") -> Text {
@@ -35,7 +37,7 @@ test "a stray quote or CR is blamed on its own field" {
 }
 
 test "text can't be empty or garbled" {
-  header = Header.parse("a,b", ["a"])
+  header = Header.parse("a,b", Columns { required: ["a"] })
   expect Record.parse("Århus,", header).text("a") == "Århus"
   expect Record.parse(",x", header).text("a") fails Fault { field: "a", problem: :missing }
   expect Record.parse(each("x\u{fffd},", "x\u{1b}[2J,", "\u{0},"), header).text("a") fails Fault {

@@ -3,6 +3,9 @@ import ./csv_lines { are_cells_of, cells_in, is_csv, split }
 import ./faults { BadLine, Fault }
 import ./spelling { is_misspelling }
 
+// The columns that a file's header must have, and those that it may have.
+pub data Columns { required: [Str], optional: [Str] = [] } where required.size > 0
+
 // How many of the line's cells are this name.
 pub spec fn times_in(line: Str, name: Str) -> Int {
   cells_in(line).count(cell => cell.trim() == name)
@@ -15,15 +18,23 @@ spec fn misspells(line: Str, name: Str) -> Bool {
   }
 }
 
+spec fn has_each_once(line: Str, names: [Str]) -> Bool {
+  every name in names { times_in(line, name) == 1 }
+}
+
+spec fn misspells_or_repeats_none(line: Str, names: [Str]) -> Bool {
+  every name in names { not misspells(line, name) and times_in(line, name) <= 1 }
+}
+
 // True if the header has each required column once, and misspells or repeats no optional one.
-pub spec fn has_columns(line: Str, required: [Str], optional: [Str]) -> Bool {
-  (every field in required { times_in(line, field) == 1 })
-    and every field in optional { not misspells(line, field) and times_in(line, field) <= 1 }
+pub spec fn has_columns(line: Str, columns: Columns) -> Bool {
+  has_each_once(line, columns.required) and misspells_or_repeats_none(line, columns.optional)
 }
 
 // True if the fault is about the first required column that this header lacks or repeats, or else
 // the first optional one that it misspells or repeats.
-pub spec fn is_first_fault(fault: Fault, line: Str, required: [Str], optional: [Str]) -> Bool {
+pub spec fn is_first_fault(fault: Fault, line: Str, columns: Columns) -> Bool {
+  Columns { required, optional } = columns
   (any i in 0..required.size {
     fault.field == required[i]
       and (every earlier in 0..i { times_in(line, required[earlier]) == 1 })
@@ -35,7 +46,8 @@ pub spec fn is_first_fault(fault: Fault, line: Str, required: [Str], optional: [
   })
     or any i in 0..optional.size {
       fault.field == optional[i]
-        and has_columns(line, required, optional[..i])
+        and has_each_once(line, required)
+        and misspells_or_repeats_none(line, optional[..i])
         and match fault.problem {
           :misspelled_optional_column => misspells(line, optional[i])
           :twice_in_header => times_in(line, optional[i]) > 1
@@ -55,22 +67,20 @@ pub fn count_names(line: Str, names: [Str]) -> Int {
 pub type Header { pub readonly names: List<Text> } where names.size > 0
 
 // The columns may be in any order, and there may be others that aren't alike to an optional one.
-pub fn Header.parse(line: Str, required: [Str], optional: [Str] = []) -> Header {
-  require required.size > 0
-
-  claim succeeds == (is_csv(line) and has_columns(line, required, optional))
+pub fn Header.parse(line: Str, columns: Columns) -> Header {
+  claim succeeds == (is_csv(line) and has_columns(line, columns))
   claim if succeeds { are_cells_of(result.names, line) }
-  claim if is_csv(line) and fails Fault(fault) { is_first_fault(fault, line, required, optional) }
+  claim if is_csv(line) and fails Fault(fault) { is_first_fault(fault, line, columns) }
 
   // A column that was meant for an optional one is never ignored.
   claim if succeeds {
     every name in result.names {
-      every field in optional { not is_misspelling(name, field) }
+      every field in columns.optional { not is_misspelling(name, field) }
     }
   }
 
   names = split(line, [])
-  for field in required {
+  for field in columns.required {
     match names.count(name => name == field) {
       0 => fail Fault { field, problem: :not_in_header }
       1 => {}
@@ -78,8 +88,8 @@ pub fn Header.parse(line: Str, required: [Str], optional: [Str] = []) -> Header 
     }
   }
 
-  for index, field in optional {
-    invariant has_columns(line, required, optional[..index])
+  for index, field in columns.optional {
+    invariant misspells_or_repeats_none(line, columns.optional[..index])
 
     if names.any(name => is_misspelling(name, field)) {
       fail Fault { field, problem: :misspelled_optional_column }
@@ -93,13 +103,9 @@ pub fn Header.parse(line: Str, required: [Str], optional: [Str] = []) -> Header 
 }
 
 // The header of a whole file. An empty file has none of the required columns.
-pub fn Header.of_file(lines: [Str], required: [Str], optional: [Str] = []) -> Header {
-  require required.size > 0
-
+pub fn Header.of_file(lines: [Str], columns: Columns) -> Header {
   claim if succeeds { lines.size > 0 and are_cells_of(result.names, lines[0]) }
-  claim if succeeds { has_columns(lines[0], required, optional) }
+  claim if succeeds { has_columns(lines[0], columns) }
 
-  Header.parse(lines.first() else "", required, optional) catch fault {
-    fail BadLine { number: 1, fault }
-  }
+  Header.parse(lines.first() else "", columns) catch fault { fail BadLine { number: 1, fault } }
 }

@@ -1,7 +1,8 @@
-import ./headers { Header }
+import ./headers { Columns, Header }
 
 fn instant(cell: Str) -> Instant {
-  read_instant(Record.parse(cell, Header.parse("a", ["a"])), "a")
+  header = Header.parse("a", Columns { required: ["a"] })
+  read_instant(Record.parse(cell, header), "a")
 }
 
 test "times compare as instants, to the nanosecond" {

@@ -37,9 +37,7 @@ fn main() -> u8 {
   }
 
   // The first header is held to the same rule as a later one.
-  claim before report.print(lines, _, network) {
-    has_columns(lines[0], network.required_columns(), network.optional_columns())
-  }
+  claim before report.print(lines, _, network) { has_columns(lines[0], network.reading_columns()) }
 
   // It has stations exactly when the option is given, and they're the ones that were read.
   claim before report.print(_, _, network) {
@@ -86,7 +84,7 @@ fn main() -> u8 {
   }
 
   lines = text.lines()
-  header = Header.of_file(lines, network.required_columns(), network.optional_columns()) catch e {
+  header = Header.of_file(lines, network.reading_columns()) catch e {
     return io.report(2, "psychro: can't use the readings: {e}")
   }
 

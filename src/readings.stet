@@ -1,15 +1,14 @@
 // One line of the day's readings.
 import ./faults { Fault }
 import ./fields { Record, is_text }
+import ./headers { Columns }
 import ./instants { instant_in, read_instant }
 import ./psychrometry { Air, humidity_basis }
 import ./saturation { Phase }
 import ./stations { Setup, Stations }
 import ./tolerances { Quantity, Rating, Tolerances, is_listed }
 
-pub const observed_columns: [Str] = [
-  "station", "time", "temperature_c", "humidity_pct", "pressure_hpa",
-]
+const observed_columns: [Str] = ["station", "time", "temperature_c", "humidity_pct", "pressure_hpa"]
 
 const sensor_columns: [Str] = ["temperature_sensor", "humidity_sensor", "pressure_sensor"]
 
@@ -20,16 +19,22 @@ pub data Network { tolerances: Tolerances, stations: Stations? }
 
 pub fn Network.has_stations(self) -> Bool { @stations is not none }
 
-pub fn Network.required_columns(self) -> [Str] {
-  claim result == columns[..if @stations is none { 8 } else { 5 }]
+pub fn Network.reading_columns(self) -> Columns {
+  // The stations can stand in for the sensors, and for nothing else.
+  spec observed = ["station", "time", "temperature_c", "humidity_pct", "pressure_hpa"]
+  spec sensors = ["temperature_sensor", "humidity_sensor", "pressure_sensor"]
+  claim result.required + result.optional == columns
+  claim if @stations is none {
+    result.required == observed + sensors and result.optional.is_empty()
+  } else {
+    result.required == observed and result.optional == sensors
+  }
 
-  if @has_stations() { observed_columns } else { columns }
-}
-
-pub fn Network.optional_columns(self) -> [Str] {
-  claim @required_columns() + result == columns
-
-  if @has_stations() { sensor_columns } else { [] }
+  if @has_stations() {
+    Columns { required: observed_columns, optional: sensor_columns }
+  } else {
+    Columns { required: columns }
+  }
 }
 
 // What a station reported. Its row repeats these cells as they were written.

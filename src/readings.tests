@@ -12,7 +12,8 @@ fn parse(cells: [Str], header: [Str] = columns) -> Reading {
     B,temperature,2
     B,humidity,3
     """)
-  record = Record.parse(cells.join(","), Header.parse(header.join(","), columns))
+  record =
+    Record.parse(cells.join(","), Header.parse(header.join(","), Columns { required: columns }))
   Reading.parse(record, Network { tolerances, stations: none })
 }
 

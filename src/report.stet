@@ -58,23 +58,14 @@ fn as_header(line: Str, network: Network) -> InForce? {
   claim (result is not none)
     == (is_csv(text) and readings.columns.count(name => times_in(text, name) > 0) >= 2)
   claim (result is some(:good(_)))
-    == (is_csv(text) and has_columns(text, network.required_columns(), network.optional_columns()))
+    == (is_csv(text) and has_columns(text, network.reading_columns()))
   claim if result is some(:good(header)) { are_cells_of(header.names, text) }
-  claim if result is some(:bad(fault)) {
-    is_first_fault(fault, text, network.required_columns(), network.optional_columns())
-  }
+  claim if result is some(:bad(fault)) { is_first_fault(fault, text, network.reading_columns()) }
 
   // `lines` drops a byte-order mark from the first header, so a later one loses it too.
   unmarked = line.trim_prefix("\u{feff}")
   if count_names(unmarked, readings.columns) < 2 { return none }
-  header = Header.parse(
-    unmarked,
-    network.required_columns(),
-    network.optional_columns(),
-  ) catch fault {
-    return :bad(fault)
-  }
-
+  header = Header.parse(unmarked, network.reading_columns()) catch fault { return :bad(fault) }
   :good(header)
 }
 

@@ -2,16 +2,18 @@
 import sorted { SortedMap }
 import ./faults { BadLine, Fault }
 import ./fields { Record }
-import ./headers { Header }
+import ./headers { Columns, Header }
 import ./instants { Instant, instant_in, read_instant }
 import ./psychrometry { Air }
 import ./spelling { key_of }
 import ./tolerances { Rating, Tolerances }
 
-const columns: [Str] = [
-  "station", "from", "height_m", "pressure_kind", "temperature_sensor", "humidity_sensor",
-  "pressure_sensor",
-]
+const columns = Columns {
+  required: [
+    "station", "from", "height_m", "pressure_kind", "temperature_sensor", "humidity_sensor",
+    "pressure_sensor",
+  ],
+}
 
 // Whether a logger writes the pressure that it measured, or reduces it to sea level first.
 pub type PressureKind = station | sea_level

@@ -1,13 +1,12 @@
 // The stated tolerance of each sensor model. One model may measure several quantities.
 import ./faults { BadLine, Fault }
 import ./fields { Record, is_text }
-import ./headers { Header, has_columns }
+import ./headers { Columns, Header, has_columns }
 import ./saturation { Phase }
 
 pub type Quantity = temperature | humidity | pressure
 
-const columns: [Str] = ["model", "quantity", "tolerance"]
-const optional_columns: [Str] = ["relative_to"]
+const columns = Columns { required: ["model", "quantity", "tolerance"], optional: ["relative_to"] }
 
 // A model, and what it measures.
 type Sensor = (Text, Quantity)
@@ -105,14 +104,16 @@ spec fn holds_just(tolerances: Tolerances, header: Header, lines: [Str]) -> Bool
 // One bad line fails the whole file, since any reading might depend on it.
 pub fn Tolerances.parse(text: Str) -> Tolerances {
   claim if succeeds {
-    Header.of_file(text.lines(), columns, optional_columns) returns header
+    Header.of_file(text.lines(), columns) returns header
       and holds_just(result, header, text.lines())
   }
 
-  claim if succeeds { has_columns(text.lines()[0], columns, ["relative_to"]) }
+  claim if succeeds {
+    has_columns(text.lines()[0], Columns { ..columns, optional: ["relative_to"] })
+  }
 
   lines = text.lines()
-  header = Header.of_file(lines, columns, optional_columns)
+  header = Header.of_file(lines, columns)
   var tolerances = Tolerances { by_sensor: Map() }
   for index, line in lines {
     invariant holds_just(tolerances, header, lines[..index])
