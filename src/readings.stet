@@ -126,6 +126,27 @@ spec fn is_bad_sensor(record: Record, field: Str, quantity: Quantity, network: N
     and not is_listed(record.cell(field), quantity, network.tolerances)
 }
 
+// A sensor's rating is the one listed for the model on the line, or else it's the setup's.
+spec fn has_its_rating(
+  reading: Reading,
+  quantity: Quantity,
+  record: Record,
+  network: Network,
+) -> Bool {
+  usual = reading.setup?.ratings
+  (field, rating, of_setup) = match quantity {
+    :temperature => ("temperature_sensor", reading.ratings.temperature, usual?.temperature)
+    :humidity => ("humidity_sensor", reading.ratings.humidity, usual?.humidity)
+    :pressure => ("pressure_sensor", reading.ratings.pressure, usual?.pressure)
+  }
+
+  if is_up_to_line(record, field, network) {
+    identical(some(rating), network.tolerances.get(record.cell(field), quantity))
+  } else {
+    identical(some(rating), of_setup)
+  }
+}
+
 // The field to blame, or none if they're all good.
 pub spec fn first_bad_field(record: Record, network: Network) -> Str? {
   if not is_text(record.cell("station")) { return "station" }
@@ -168,38 +189,8 @@ pub fn Reading.parse(record: Record, network: Network) -> Reading {
   claim if succeeds { identical(result.setup, setup_for(record, network)) }
   claim if succeeds { (result.setup is none) == (network.stations is none) }
 
-  // Each rating is the one listed for the model on the line, or else it's the setup's.
   claim if succeeds {
-    identical(
-      some(result.ratings.temperature),
-      if is_up_to_line(record, "temperature_sensor", network) {
-        network.tolerances.get(record.cell("temperature_sensor"), :temperature)
-      } else {
-        result.setup?.ratings.temperature
-      },
-    )
-  }
-
-  claim if succeeds {
-    identical(
-      some(result.ratings.humidity),
-      if is_up_to_line(record, "humidity_sensor", network) {
-        network.tolerances.get(record.cell("humidity_sensor"), :humidity)
-      } else {
-        result.setup?.ratings.humidity
-      },
-    )
-  }
-
-  claim if succeeds {
-    identical(
-      some(result.ratings.pressure),
-      if is_up_to_line(record, "pressure_sensor", network) {
-        network.tolerances.get(record.cell("pressure_sensor"), :pressure)
-      } else {
-        result.setup?.ratings.pressure
-      },
-    )
+    every quantity: Quantity { has_its_rating(result, quantity, record, network) }
   }
 
   claim if succeeds {
