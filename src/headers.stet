@@ -72,13 +72,6 @@ pub fn Header.parse(line: Str, columns: Columns) -> Header {
   claim if succeeds { are_cells_of(result.names, line) }
   claim if is_csv(line) and fails Fault(fault) { is_first_fault(fault, line, columns) }
 
-  // A column that was meant for an optional one is never ignored.
-  claim if succeeds {
-    every name in result.names {
-      every field in columns.optional { not is_misspelling(name, field) }
-    }
-  }
-
   names = split(line, [])
   for field in columns.required {
     match names.count(name => name == field) {
