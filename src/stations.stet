@@ -25,18 +25,18 @@ pub data Setup {
 }
 
 // The pressure at this height as a share of that at sea level, in a standard atmosphere.
-pub fn factor(height: F64) -> F64 { (1.0 - height / 44330.0).pow(5.255) }
+fn share_of_sea_level_pressure(height: F64) -> F64 { (1.0 - height / 44330.0).pow(5.255) }
 
 pub fn Setup.station_pressure(self, written: F64) -> F64 {
   match @pressure_kind {
     :station => written
-    :sea_level => written * factor(@height)
+    :sea_level => written * share_of_sea_level_pressure(@height)
   }
 }
 
 pub fn Setup.sea_level_pressure(self, written: F64) -> F64 {
   match @pressure_kind {
-    :station => written / factor(@height)
+    :station => written / share_of_sea_level_pressure(@height)
     :sea_level => written
   }
 }
@@ -142,6 +142,8 @@ fn Stations.add(edit self, record: Record, tolerances: Tolerances) {
     }
   }
 
+  // The spelling is checked before the text. A tab is both a space and a control character, and a
+  // name that has one in place of an earlier line's underscore is blamed for its spelling.
   key = key_of(record.cell("station"))
   if @name_keys.has(key) and not @by_name.has(record.cell("station")) {
     fail Fault { field: "station", problem: :station_spelled_two_ways }
