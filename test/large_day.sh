@@ -3,8 +3,9 @@
 # prints. The readings cover the formulas' whole range, and crowd around freezing and saturation.
 # They're run once against ice, and once against water.
 set -eu
+. "$(dirname "$0")/helpers.sh"
 
-printf 'model,quantity,tolerance\nS,temperature,0.5\nS,humidity,3\nS,pressure,1\n' > sensors
+write_one_model
 
 awk 'BEGIN {
   srand(1)
@@ -18,22 +19,17 @@ awk 'BEGIN {
   }
 }' > day
 
-"$PROGRAM" --tolerances sensors day > out
+# Applies these awk rules to each row of standard input. A rule fails the script by `refuse`.
+check_rows() {
+  awk -F, '
+    function refuse(why) { print why ": " $0; failed = 1; exit 1 }
+    NR == 1 { next }
+    '"$1"'
+    END { if (!failed && NR != 480001) { print "expected 480001 lines, but got " NR; exit 1 } }
+  '
+}
 
-awk -F, '
-  function refuse(why) { print why ": " $0; failed = 1; exit 1 }
-  NR == 1 { next }
-  $1 != NR - 1 { refuse("out of order") }
-
-  # This flag leaves nothing empty, so it comes off before the others are looked at.
-  sub(/^unusual_temperature ?/, "", $10) != ($3 < -90 || $3 > 60) { refuse("the wrong first flag") }
-  ($6 == "" || $8 == "") != ($10 != "") { refuse("the flags and the empty cells disagree") }
-  $6 == "" && $3 > -30 && $4 > 1 { refuse("no dew point") }
-  $6 != "" && !($8 != "" && $6 <= $8) { refuse("the wet bulb is below the dew point") }
-  $8 != "" && $8 > $3 { refuse("the wet bulb is above the air temperature") }
-  ($6 != "" && !($7 > 0)) || ($8 != "" && !($9 > 0)) { refuse("no uncertainty") }
-  END { if (!failed && NR != 480001) { print "expected 480001 lines, but got " NR; exit 1 } }
-' out
+"$PROGRAM" --tolerances sensors day > ice
 
 cat > sensors <<'END'
 model,quantity,tolerance,relative_to
@@ -44,15 +40,26 @@ END
 
 "$PROGRAM" --tolerances sensors day > water
 
+for rows in ice water; do
+  echo "checking the rows against $rows"
+  check_rows '
+    $1 != NR - 1 { refuse("out of order") }
+
+    # This flag leaves nothing empty, so it comes off before the others are looked at.
+    sub(/^unusual_temperature ?/, "", $10) != ($3 < -90 || $3 > 60) { refuse("wrong first flag") }
+    ($6 == "" || $8 == "") != ($10 != "") { refuse("the flags and the empty cells disagree") }
+    $6 != "" && !($8 != "" && $6 <= $8) { refuse("the wet bulb is below the dew point") }
+    $8 != "" && $8 > $3 { refuse("the wet bulb is above the air temperature") }
+    ($6 != "" && !($7 > 0)) || ($8 != "" && !($9 > 0)) { refuse("no uncertainty") }
+  ' < "$rows"
+done
+
+check_rows '$6 == "" && $3 > -30 && $4 > 1 { refuse("no dew point against ice") }' < ice
+
 # Each row against water is followed by the same row against ice.
-paste -d, water out | awk -F, '
-  function refuse(why) { print why ": " $0; failed = 1; exit 1 }
-  NR == 1 { next }
-  $1 != $11 { refuse("out of order") }
+paste -d, water ice | check_rows '
   $3 >= 0 { for (i = 1; i <= 10; i++) if ($i != $(i + 10)) refuse("changed, though not freezing") }
-  sub(/^unusual_temperature ?/, "", $10) != ($3 < -90 || $3 > 60) { refuse("the wrong first flag") }
-  ($6 == "" || $8 == "") != ($10 != "") { refuse("the flags and the empty cells disagree") }
-  $10 == "above_ice_saturation" {
+  $10 ~ /^(unusual_temperature )?above_ice_saturation$/ {
     if ($6 $7 $8 $9 != "") refuse("a value above saturation")
 
     # The curves meet at 0.01 °C, and part by less than 1 percent for each degree below that.
@@ -61,8 +68,4 @@ paste -d, water out | awk -F, '
   }
   $3 < -0.01 && $4 > 99.995 { refuse("saturated over water, with no flag") }
   $16 != "" && !($6 != "" && $6 >= $16) { refuse("the frost point is lower than against ice") }
-  $6 != "" && !($8 != "" && $6 <= $8) { refuse("the wet bulb is below the dew point") }
-  $8 != "" && $8 > $3 { refuse("the wet bulb is above the air temperature") }
-  ($6 != "" && !($7 > 0)) || ($8 != "" && !($9 > 0)) { refuse("no uncertainty") }
-  END { if (!failed && NR != 480001) { print "expected 480001 lines, but got " NR; exit 1 } }
 '

@@ -2,8 +2,9 @@
 # Joins 30,000 files with their columns in different orders, of which every tenth has a bad header.
 # The rows must be those of the good files' readings under one header, and the rest rejected.
 set -eu
+. "$(dirname "$0")/helpers.sh"
 
-printf 'model,quantity,tolerance\nS,temperature,0.5\nS,humidity,3\nS,pressure,1\n' > sensors
+write_one_model
 
 awk '
   # Returns the cells of a line, starting from another column.
@@ -42,8 +43,6 @@ awk '
 
 "$PROGRAM" --tolerances sensors plain > expected
 
-code=0
-"$PROGRAM" --tolerances sensors < joined > out 2> err || code=$?
-[ "$code" = 1 ] || { echo "expected exit code 1, but got $code"; exit 1; }
+expect_exit 1 "$PROGRAM" --tolerances sensors < joined
 cmp expected out
 cmp rejections err
