@@ -19,7 +19,7 @@ README.md says which names are alike. Its limits give the headers that aren't re
 - Blank lines are skipped, but they count in line numbers, and the first header is line 1.
 - Any header may start with one byte-order mark or two.
 - Plain spaces around a cell are dropped, but one outside a cell's quotes rejects the line. Column names, models, quantities, kinds of pressure and `relative_to` must match exactly, including their case.
-- A cell is blank if it has nothing but spaces of any kind, such as no-break or zero-width ones. In a column that's needed, it's then missing. A garbled cell, which has a control character or isn't UTF-8, is never blank, so it's bad even as a `relative_to` or an optional sensor.
+- A cell is blank if it has nothing but spaces of any kind, such as no-break or zero-width ones. In a column that's needed, it's then missing. Any other cell is garbled if it has a control character or isn't UTF-8, and that's bad even in an optional sensor's column or a humidity's `relative_to`.
 - A number is read as the nearest 64-bit float, and the rules apply to that. So a humidity of 100.000000000000001 counts as 100, and saturated air at 20.199999999999999 °C has a dew point of 20.20.
 - Times are compared to the nanosecond, so digits after a fraction's ninth don't count. A leap second comes before the midnight that follows it.
 
